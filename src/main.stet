@@ -1,0 +1,54 @@
+// five SHEET...
+//
+// Loads a season's score sheets, and shows them on the terminal until the coach quits.
+import cli
+import io
+import screen_io { ScreenIo }
+import terminal
+import extra/term_ui as ui
+import ./app { App }
+import ./reader
+import ./sheet { Sheet }
+import ./view
+
+// Shows how a basketball team scored with chosen players on or off the court.
+data Options { sheets: Sources }
+
+type Sources = List<cli.File> where it.size > 0, "name at least one score sheet"
+
+Options is cli.Cli { sheets as "SHEET" }
+
+// How long the program has to finish after a signal such as SIGTERM.
+const time_to_stop = 5s
+
+// Takes over the terminal, runs the view until it ends, and then puts the terminal back.
+fn run_on_screen(edit app: App) -> ui.Ending {
+  (ending, received) = terminal.full_screen(time_to_stop, screen => with ScreenIo = screen.io() {
+    ui.run(edit app, (edit draft, edit provider) => with ui.View = edit provider {
+      view.show(edit draft)
+    })
+  })
+
+  // If a signal stopped the program, it exits by that signal once main has returned.
+  if received is some(signal) { Signals.exit_with_signal(signal) }
+  ending
+}
+
+fn main() -> u8 {
+  options = cli.read<Options>("five") catch e { return cli.report(e) }
+  var sheets = List<Sheet>()
+  for file in options.sheets {
+    text = io.read_text(file.path()) catch e { return io.report(1, "five: {e}") }
+    sheets.push(reader.read(text) catch e { return io.report(1, "five: {file}: {e.message}") })
+  }
+
+  var app = App.new(sheets)
+  ending = run_on_screen(edit app) catch e {
+    return io.report(1, "five: can't use the terminal: {e}")
+  }
+
+  match ending {
+    :quit => 0
+    :interrupted => 130  // as a shell reports Ctrl-C
+  }
+}
