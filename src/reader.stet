@@ -1,25 +1,34 @@
 // Reads the text of a score sheet, in the format that README.md describes.
 import time { Date }
 import unicode
-import ./sheet { Member, Player, Sheet, Side, Team, TeamId }
+import ./sheet { Action, Member, Period, Play, Player, Seconds, Sheet, Side, Team, TeamId }
 
 // `line` is none if the mistake is in the sheet as a whole.
 pub data Mistake { line: Int?, message: Text }
 
 type BadLine { message: Text }
 
-// A side and a jersey, written as in "A7".
+// A side and a jersey, written as in "A7". The jersey is "?" if the sheet doesn't give it.
 type Tag { side: Side, jersey: Text }
 
 // The lines that have been read so far.
-type Draft { date: Date? = none, number: Int = 1, a: Team? = none, b: Team? = none }
+type Draft {
+  date: Date? = none,
+  number: Int = 1,
+  a: Team? = none,
+  b: Team? = none,
+  periods: List<Period> = [],
+  is_over: Bool = false,
+}
 
 pub fn read(text: Str) -> Sheet {
   var draft = Draft {}
   for index, line in text.lines() {
     words = unicode.words(line)
     if words.is_empty() or words[0].starts_with("#") { continue }
-    draft.read_line(words) catch e { fail Mistake { line: index + 1, message: e.message } }
+    draft.read_line(index + 1, words) catch e {
+      fail Mistake { line: index + 1, message: e.message }
+    }
   }
 
   draft.finish() catch e { fail Mistake { line: none, message: e.message } }
@@ -27,11 +36,16 @@ pub fn read(text: Str) -> Sheet {
 
 fn bad(message: Str) -> BadLine { BadLine { message } }
 
-fn Draft.read_line(edit self, words: [Str]) {
+fn Draft.read_line(edit self, line: Int, words: [Str]) {
+  if @is_over { fail bad("the final score has to be the last line") }
   rest = words[1..]
   match words[0].lower_ascii() {
     "date" => @read_date(rest)
     "team" => @read_team(rest)
+    "period" => @read_period(rest)
+    "starters" => @read_starters(line, rest)
+    "final" => @read_final(rest)
+    _ if words[0].has(':') => @read_play(line, read_clock(words[0]), rest)
     else => {
       tag = parse_tag(words[0]) else fail bad("a line can't begin with \"{words[0]}\"")
       @read_member(tag, rest)
@@ -45,6 +59,7 @@ fn Draft.finish(take self) -> Sheet {
     number: @number,
     a: @a else fail bad("there's no \"team A\" line"),
     b: @b else fail bad("there's no \"team B\" line"),
+    periods: take @periods,
   }
 }
 
@@ -78,6 +93,11 @@ fn Draft.read_team(edit self, words: [Str]) {
 }
 
 fn Draft.read_member(edit self, tag: Tag, words: [Str]) {
+  if not @periods.is_empty() {
+    fail bad("a play begins with its time, and players are listed before the first period")
+  }
+
+  if tag.jersey == "?" { fail bad("a listed player needs a jersey number") }
   letter = tag.side.letter
   edit team = @team(tag.side) else fail bad("\"team {letter}\" has to come before its players")
   name = if words.is_empty() { "#{tag.jersey}" } else { words.join(" ") }
@@ -90,14 +110,102 @@ fn Draft.read_member(edit self, tag: Tag, words: [Str]) {
   team.roster.push(Member { player, jersey: tag.jersey, name })
 }
 
+fn Draft.read_period(edit self, words: [Str]) {
+  number = @periods.size + 1
+  usage = "expected \"period {number}\" and its length, as in \"period {number} 10:00\""
+  [written, length] = words else fail bad(usage)
+  if parse_count(written) != number { fail bad(usage) }
+  @periods.push(Period { length: read_clock(length) })
+}
+
+fn Draft.read_starters(edit self, line: Int, words: [Str]) {
+  misplaced = "starters go straight after a \"period\" line"
+  if words.is_empty() { fail bad("expected players, as in \"starters A4 A5 B7\"") }
+  for word in words {
+    (side, player) = @find_player(word)
+    edit period = @periods.last() else fail bad(misplaced)
+    if period.plays.last() is some(last) and last.action is not :start { fail bad(misplaced) }
+    period.plays.push(Play { line, clock: period.length, side, player, action: :start })
+  }
+}
+
+fn Draft.read_play(edit self, line: Int, clock: Seconds, words: [Str]) {
+  if words.is_empty() {
+    fail bad("expected a player and a play, as in \"9:41 A7 two\"")
+  }
+
+  (side, player) = @find_player(words[0])
+  action = @read_action(side, player, words[1..])
+  edit period = @periods.last() else fail bad("a play has to come after a \"period\" line")
+  latest = period.plays.last()?.clock else period.length
+  if clock > latest {
+    fail bad("the clock counts down, and it was already at {sheet.clock_text(latest)}")
+  }
+
+  period.plays.push(Play { line, clock, side, player, action })
+}
+
+fn Draft.read_action(self, side: Side, player: Player?, words: [Str]) -> Action {
+  if words.size == 2 and words[0].lower_ascii() == "for" {
+    (leaving_side, leaving) = @find_player(words[1])
+    if leaving_side != side { fail bad("a player can only come in for a teammate") }
+    if player is not none and leaving == player { fail bad("a player can't come in for himself") }
+    return :substitution(leaving)
+  }
+
+  match words.join(" ").lower_ascii() {
+    "two" => :two
+    "three" => :three
+    "foul" => :foul(:personal)
+    "technical" => :foul(:technical)
+    "ft made" => :free_throw(:personal, true)
+    "ft missed" => :free_throw(:personal, false)
+    "technical ft made" => :free_throw(:technical, true)
+    "technical ft missed" => :free_throw(:technical, false)
+    else => fail bad("expected two, three, foul, technical, ft made, ft missed or \"for A4\"")
+  }
+}
+
+fn Draft.read_final(edit self, words: [Str]) {
+  usage = "expected team A's score and then team B's, as in \"final 61-58\""
+  joined = words.join("")
+  (left, some(right)) = joined.cut('-') else fail bad(usage)
+  written = (parse_count(left) else fail bad(usage), parse_count(right) else fail bad(usage))
+  a = @periods.sum(period => period.points(:a))
+  b = @periods.sum(period => period.points(:b))
+  if written != (a, b) { fail bad("the plays add up to {a}-{b}, and not {joined}") }
+  @is_over = true
+}
+
+fn Draft.find_player(self, word: Str) -> (Side, Player?) {
+  tag = parse_tag(word) else fail bad("expected a player such as A7 or B?, and not \"{word}\"")
+  if tag.jersey == "?" { return (tag.side, none) }
+  unlisted = "{word} isn't listed on team {tag.side.letter}"
+  team = @team(tag.side) else fail bad(unlisted)
+  member = team.roster.first_where(each => each.jersey == tag.jersey) else fail bad(unlisted)
+  (tag.side, member.player)
+}
+
+fn read_clock(word: Str) -> Seconds {
+  parse_clock(word) else fail bad("expected a time such as 9:05, and not \"{word}\"")
+}
+
+fn parse_clock(word: Str) -> Seconds? {
+  (left, some(right)) = word.cut(':') else return none
+  if left.size > 2 or right.size != 2 { return none }
+  (minutes, seconds) = (try parse_count(left), try parse_count(right))
+  if seconds >= 60 { return none }
+  Seconds.of(minutes * 60 + seconds)
+}
+
 fn parse_side(word: Str) -> Side? { Side.from_name(word.lower_ascii()) }
 
 fn parse_tag(word: Str) -> Tag? {
   letter = word.first_bytes(1)
   side = try parse_side(letter)
   jersey = try word.strip_prefix(letter)
-  if jersey.is_empty() or not jersey.bytes.all(byte => byte.is_digit()) { return none }
-  Tag { side, jersey }
+  is_number = not jersey.is_empty() and jersey.bytes.all(byte => byte.is_digit())
+  if is_number or jersey == "?" { Tag { side, jersey } } else { none }
 }
 
 fn parse_count(word: Str) -> Int? { Int.of(try word.parse_digits(10)) }

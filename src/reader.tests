@@ -40,3 +40,85 @@ test "a mistake in the heading is reported with its line" {
   expect mistake_in(heading + "A6 jun") == "8: two players on team A are named jun"
   expect mistake_in(heading + "Ñ6 Rey") == "8: a line can't begin with \"Ñ6\""
 }
+
+const first_period = heading + "period 1 10:00\n"
+
+test "each kind of play is read" {
+  game = read(
+    first_period + """
+      starters A4 B4
+      9:41 A4 two
+      9:20 b9 Three
+      9:00 B4 foul
+      9:00 A5 for A4
+      9:00 A? ft made
+      9:00 A5 ft missed
+      8:00 A? technical
+      8:00 B4 technical ft made
+      0:00 B9 for B?
+      """
+  )
+  plays = game.periods[0].plays
+  expect plays.map(play => play.action) == [
+    :start,
+    :start,
+    :two,
+    :three,
+    :foul(:personal),
+    :substitution(Player.named("Jun")),
+    :free_throw(:personal, true),
+    :free_throw(:personal, false),
+    :foul(:technical),
+    :free_throw(:technical, true),
+    :substitution(none),
+  ]
+  expect plays[2]
+    == Play { line: 10, clock: 581, side: :a, player: Player.named("Jun"), action: :two }
+  expect plays[6].player is none and game.points(:a) == 3 and game.points(:b) == 4
+}
+
+test "the clock starts again in each period" {
+  game = read(first_period + "0:01 A4 two\nperiod 2 5:00\n5:00 B4 three\nfinal 2 - 3")
+  expect game.periods.map(period => period.length) == [600, 300]
+}
+
+test "a mistake in a play is reported with its line" {
+  expect mistake_in(heading + "9:00 A4 two") == "8: a play has to come after a \"period\" line"
+  expect mistake_in(first_period + each("period 3 10:00", "period 1 10:00", "period 2"))
+    == "9: expected \"period 2\" and its length, as in \"period 2 10:00\""
+  expect mistake_in(first_period + "10:01 A4 two")
+    == "9: the clock counts down, and it was already at 10:00"
+  expect mistake_in(first_period + "5:00 A4 two\n5:01 B4 two")
+    == "10: the clock counts down, and it was already at 5:00"
+  expect mistake_in(first_period + "9:00 A6 two") == "9: A6 isn't listed on team A"
+  expect mistake_in(first_period + "9:00 A4 for B4")
+    == "9: a player can only come in for a teammate"
+  expect mistake_in(first_period + "9:00 A4 for A4") == "9: a player can't come in for himself"
+  expect mistake_in(first_period + "9:00 A4 dunk").starts_with("9: expected two, three, foul")
+  expect mistake_in(first_period + "A4 two").starts_with("9: a play begins with its time")
+  expect mistake_in(first_period + "9:00 A4 two\nstarters A5")
+    == "10: starters go straight after a \"period\" line"
+}
+
+test "a time is minutes and two digits of seconds" {
+  clock = each("9:60", "9:5", ":30", "-1:00", "100:00", "9:+5", "1:00:00")
+  expect mistake_in(first_period + "{clock} A4 two")
+    == "9: expected a time such as 9:05, and not \"{clock}\""
+}
+
+test "a final score has to agree with the plays, and end the sheet" {
+  expect mistake_in(first_period + "9:00 A4 two\nfinal 0-2")
+    == "10: the plays add up to 2-0, and not 0-2"
+  expect mistake_in(first_period + "final 0-0\n9:00 A4 two")
+    == "10: the final score has to be the last line"
+}
+
+const vocabulary = [
+  "\n", "\n", "\n9:00", "\n0:00", "date", "team", "period", "starters", "final", "2", "0-0", "A4",
+  "A5", "B?", "A", "for", "two", "foul", "ft made", "99999999999999999999", "é", ":",
+]
+
+test "any jumble of words is either read or reported" (choices: List<u8>) {
+  words = choices.map(choice => vocabulary[choice % vocabulary.size])
+  expect not mistake_in(each("", heading, first_period) + words.join(" ")).is_empty()
+}

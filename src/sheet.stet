@@ -24,8 +24,45 @@ pub data Member { player: Player, jersey: Text, name: Text }
 
 pub data Team { id: TeamId, name: Text, roster: List<Member> = [] }
 
+// A reading of the game clock, which counts down from at most 99:59.
+pub type Seconds = Int where 0 <= it < 100 * 60
+
+pub fn clock_text(seconds: Int) -> Text { "{seconds / 60}:{(seconds % 60).zero_pad(2)}" }
+
+pub type FoulKind = personal | technical
+
+pub type Action =
+  | start
+  | two
+  | three
+  | foul(FoulKind)
+  | free_throw(awarded_for: FoulKind, is_made: Bool)
+  | substitution(leaving: Player?)  // The play's own player is the one who comes in.
+
+// A player is none wherever the sheet doesn't say who it was.
+pub data Play { line: Int, clock: Seconds, side: Side, player: Player?, action: Action }
+
+pub type Points = Int where 0 <= it <= 3
+
+pub fn Play.points_for(self, side: Side) -> Points {
+  if @side != side { return 0 }
+  match @action {
+    :two => 2
+    :three => 3
+    :free_throw(_, is_made) => if is_made { 1 } else { 0 }
+    :start | :foul(_) | :substitution(_) => 0
+  }
+}
+
+// The plays are in the order that they happened, which also settles those at the same time.
+pub data Period { length: Seconds, plays: List<Play> = [] }
+
+pub fn Period.points(self, side: Side) -> Int { @plays.sum(play => play.points_for(side)) }
+
 // `number` tells apart the games that the same teams play on one day.
-pub data Sheet { date: Date, number: Int, a: Team, b: Team }
+pub data Sheet { date: Date, number: Int, a: Team, b: Team, periods: List<Period> }
+
+pub fn Sheet.points(self, side: Side) -> Int { @periods.sum(period => period.points(side)) }
 
 pub fn Sheet.team(self, side: Side) -> edit Team {
   if side is :a { @a } else { @b }
