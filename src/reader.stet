@@ -1,6 +1,7 @@
 // Reads the text of a score sheet, in the format that README.md describes.
 import time { Date }
 import unicode
+import ./credit
 import ./sheet { Action, Member, Period, Play, Player, Seconds, Sheet, Side, Team, TeamId }
 
 // `line` is none if the mistake is in the sheet as a whole.
@@ -143,6 +144,12 @@ fn Draft.read_play(edit self, line: Int, clock: Seconds, words: [Str]) {
   }
 
   period.plays.push(Play { line, clock, side, player, action })
+  if action is :free_throw(kind, _)
+      and credit.moment_of(period.plays, period.plays.size - 1) is none {
+    word = if kind is :technical { "technical" } else { "foul" }
+    foul = "{sheet.clock_text(clock)} {side.other().letter}? {word}"
+    fail bad("a free throw needs its foul above it, with the same time, as in \"{foul}\"")
+  }
 }
 
 fn Draft.read_action(self, side: Side, player: Player?, words: [Str]) -> Action {

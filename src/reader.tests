@@ -100,6 +100,18 @@ test "a mistake in a play is reported with its line" {
     == "10: starters go straight after a \"period\" line"
 }
 
+test "a free throw needs a foul of its kind, by the other team, at its time and in its period" {
+  before = each(
+    "\n",
+    "9:01 B4 foul\n",
+    "9:00 A5 foul\n",
+    "9:00 B4 technical\n",
+    "9:00 B4 foul\nperiod 2 10:00",
+  )
+  expect mistake_in(first_period + before + "\n9:00 A4 ft missed")
+    == "11: a free throw needs its foul above it, with the same time, as in \"9:00 B? foul\""
+}
+
 test "a time is minutes and two digits of seconds" {
   clock = each("9:60", "9:5", ":30", "-1:00", "100:00", "9:+5", "1:00:00")
   expect mistake_in(first_period + "{clock} A4 two")

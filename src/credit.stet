@@ -1,0 +1,38 @@
+// Which moment of a period each play counts at. Moment n is the one just before play n.
+import ./sheet { Play }
+
+// Returns the moment whose lineups get the credit for a play, or none for a free throw that no foul
+// explains. It has to have its foul's time, so that it can't be pinned on an older foul when the
+// scorer forgot to write the real one.
+pub fn moment_of(plays: [Play], at: Size) -> Size? {
+  require at < plays.size
+
+  // A free throw counts at the latest foul that could have led to it, and any other play counts
+  // when it happens.
+  claim if plays[at].action is not :free_throw(_, _) { result == at }
+  claim if plays[at].action is :free_throw(_, _) {
+    if result is some(foul) {
+      foul < at
+        and explains(plays[foul], plays[at])
+        and every later in foul + 1..at { not explains(plays[later], plays[at]) }
+    } else {
+      every earlier in 0..at { not explains(plays[earlier], plays[at]) }
+    }
+  }
+
+  shot = plays[at]
+  :free_throw(kind, _) = shot.action else return at
+  plays[..at].find_last_where(
+    play => play.action == :foul(kind)
+      and play.side == shot.side.other()
+      and play.clock == shot.clock
+  )
+}
+
+spec fn explains(foul: Play, shot: Play) -> Bool {
+  foul.action is :foul(committed)
+    and shot.action is :free_throw(awarded_for, _)
+    and committed == awarded_for
+    and foul.side != shot.side
+    and foul.clock == shot.clock
+}

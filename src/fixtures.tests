@@ -1,0 +1,21 @@
+// Short ways to write the games that tests need.
+import ./reader
+import ./sheet { Period, Player, Sheet }
+
+// The Suns are team A and the Tides are team B. Each has jerseys 1 to 8, named "#1" to "#8".
+pub fn sheet_text(body: Str, day: Int = 1) -> Text {
+  var text = "date 2026-11-{day.zero_pad(2)}\nteam A Suns\nteam B Tides\n"
+  for jersey in 1..=8 { text.add("A{jersey}\nB{jersey}\n") }
+  text + body
+}
+
+pub fn game(body: Str, day: Int = 1) -> Sheet {
+  reader.read(sheet_text(body, day)) catch e { panic("{e.message}") }
+}
+
+// A ten-minute period, whose plays are separated by commas. The first is on line 21.
+pub fn period(plays: Str) -> Period {
+  game("period 1 10:00\n" + plays.replace(",", "\n")).periods[0]
+}
+
+pub fn player(jersey: Int) -> Player { Player.named("#{jersey}") }
