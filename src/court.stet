@@ -1,0 +1,225 @@
+// Works out who was on the court for one team at each moment of a period. Moment n is the one just
+// before play n, and there's one more after the last play.
+//
+// Each period stands alone, because scorers don't write down the changes that are made in a break.
+import ./sheet { Play, Player, Side }
+
+pub type Five = Set<Player> where it.size == 5
+
+pub type Lineup =
+  | five(Five)
+  | partial(Set<Player>)  // Fewer than five players are known.
+  | conflict(line: Int)   // No five players fit the period's plays, from this line on.
+
+// What one play shows about who is on the court.
+type Clue = nothing | seen(Player) | swap(joins: Player?, leaves: Player?)
+
+// Returns the lineup at each moment. If the plays contradict each other, a substitution is probably
+// missing. Nothing says when it was made, so the whole period is in doubt.
+pub fn reconstruct(plays: [Play], side: Side) -> List<Lineup> {
+  claim result.size == plays.size + 1
+
+  // Whatever really happened, nobody is put on the court who wasn't there, and a sheet that could
+  // be true is never called a conflict.
+  claim every courts: List<Set<Player>> {
+    if fits(courts, plays, side) {
+      every at, lineup in result { is_true_of(lineup, courts[at]) }
+    }
+  }
+
+  clues = plays.map(play => clue_in(play, side))
+  known = known_players(clues)
+  if not has_conflict(clues, known) { return known.map(players => lineup_of(players)) }
+  List.filled(plays.size + 1, Lineup.conflict(plays[first_conflict(clues)].line))
+}
+
+fn lineup_of(players: Set<Player>) -> Lineup {
+  claim every court: Set<Player> {
+    if court.size == 5 and is_within(players, court) { is_true_of(result, court) }
+  } by {
+    no_more_than(players, court)
+  }
+
+  if players.size == 5 { :five(players) } else { :partial(players) }
+}
+
+// Returns the players who must have been on the court at each moment.
+fn known_players(clues: [Clue]) -> List<Set<Player>> {
+  claim result.size == clues.size + 1
+  claim every courts: List<Set<Player>> {
+    if all_agree(clues, courts) { all_within(result, courts) }
+  }
+
+  var known = List.filled(clues.size + 1, Set<Player>())
+  for at, clue in clues {
+    invariant known.size == clues.size + 1
+    invariant every courts: List<Set<Player>> {
+      if all_agree(clues, courts) { all_within(known, courts) }
+    }
+
+    known[at + 1] = carry(known[at], clue)
+  }
+
+  // Running the period backward finds the starters from what they did later.
+  var from_later = Set<Player>()
+  for at, clue in reverse clues {
+    invariant known.size == clues.size + 1
+    invariant every courts: List<Set<Player>> {
+      if all_agree(clues, courts) {
+        all_within(known, courts) and is_within(from_later, courts[at])
+      }
+    }
+
+    from_later = carry(from_later, clue.reversed())
+    known[at].add_all(from_later)
+  }
+
+  known
+}
+
+fn has_conflict(clues: [Clue], known: [Set<Player>]) -> Bool {
+  require known.size == clues.size + 1
+  claim every courts: List<Set<Player>> {
+    if all_agree(clues, courts) and all_within(known, courts) { not result }
+  }
+
+  for at, clue in clues {
+    :swap(joins, leaves) = clue else continue
+    if joins is some(player) and known[at].has(player) { return true }
+    if leaves is some(player) and known[at + 1].has(player) { return true }
+  }
+
+  known.any(players => is_crowded(players))
+}
+
+fn is_crowded(players: Set<Player>) -> Bool {
+  claim every court: Set<Player> {
+    if court.size == 5 and is_within(players, court) { not result }
+  } by {
+    no_more_than(players, court)
+  }
+
+  players.size > 5
+}
+
+// More clues can't mend a conflict, so a binary search finds the one that starts it.
+fn first_conflict(clues: [Clue]) -> Int {
+  List.filled_by(clues.size, at => at).partition_point(at => {
+    so_far = clues[..at + 1]
+    not has_conflict(so_far, known_players(so_far))
+  })
+}
+
+fn clue_in(play: Play, side: Side) -> Clue {
+  claim every before: Set<Player>, after: Set<Player> {
+    if allows(play, side, before, after) { agrees(result, before, after) }
+  }
+
+  if play.side != side { return :nothing }
+  match play.action {
+    :substitution(leaving) => :swap(play.player, leaving)
+    :foul(:technical) => :nothing  // A player on the bench can be given one.
+    :start | :two | :three | :foul(:personal) | :free_throw(_, _) => if play.player
+        is some(player) {
+      :seen(player)
+    } else {
+      :nothing
+    }
+  }
+}
+
+fn Clue.reversed(self) -> Clue {
+  if self is :swap(joins, leaves) { :swap(leaves, joins) } else { self }
+}
+
+// Returns who is certain to be on the court after a clue, given who was before it.
+fn carry(take known: Set<Player>, clue: Clue) -> Set<Player> {
+  claim every before: Set<Player>, after: Set<Player> {
+    if is_within(old known, before) and leads_to(clue, before, after) { is_within(result, after) }
+  }
+
+  match clue {
+    :nothing => {}
+    :seen(player) => known.add(player)
+    :swap(joins, leaves) => {
+      // If the sheet doesn't say who left, it could have been any of them.
+      if leaves is some(player) { known.swap_remove(player) } else { known.clear() }
+      if joins is some(player) { known.add(player) }
+    }
+  }
+
+  known
+}
+
+// Whether a team that had these players on the court at each moment could have made these plays.
+spec fn fits(courts: [Set<Player>], plays: [Play], side: Side) -> Bool {
+  courts.size == plays.size + 1
+    and every court in courts { court.size == 5 }
+    and every at, play in plays { allows(play, side, courts[at], courts[at + 1]) }
+}
+
+spec fn allows(play: Play, side: Side, before: Set<Player>, after: Set<Player>) -> Bool {
+  if play.side == side and play.action is :substitution(leaving) {
+    return any went in before {
+      any came in after {
+        not before.has(came)
+          and (leaving is none or leaving == went)
+          and (play.player is none or play.player == came)
+          and every player: Player {
+            after.has(player) == (player == came or before.has(player) and player != went)
+          }
+      }
+    }
+  }
+
+  is_on_court = play.side == side and play.action is not :foul(:technical)
+  (every player: Player { after.has(player) == before.has(player) })
+    and if is_on_court and play.player is some(actor) { before.has(actor) }
+}
+
+spec fn is_true_of(lineup: Lineup, court: Set<Player>) -> Bool {
+  match lineup {
+    :five(players) => is_within(players, court) and is_within(court, players)
+    :partial(players) => is_within(players, court)
+    :conflict(_) => false
+  }
+}
+
+spec fn is_within(players: Set<Player>, court: Set<Player>) -> Bool {
+  every player in players { court.has(player) }
+}
+
+spec fn all_within(known: [Set<Player>], courts: [Set<Player>]) -> Bool {
+  known.size == courts.size and every at, players in known { is_within(players, courts[at]) }
+}
+
+spec fn all_agree(clues: [Clue], courts: [Set<Player>]) -> Bool {
+  courts.size == clues.size + 1
+    and every court in courts { court.size == 5 }
+    and every at, clue in clues { agrees(clue, courts[at], courts[at + 1]) }
+}
+
+spec fn agrees(clue: Clue, before: Set<Player>, after: Set<Player>) -> Bool {
+  leads_to(clue, before, after) and leads_to(clue.reversed(), after, before)
+}
+
+spec fn leads_to(clue: Clue, before: Set<Player>, after: Set<Player>) -> Bool {
+  match clue {
+    :nothing => is_within(before, after)
+    :seen(player) => is_within(before, after) and after.has(player)
+    :swap(joins, leaves) => (if joins is some(player) {
+      after.has(player) and not before.has(player)
+    })
+      and if leaves is some(gone) {
+        every player in before { player == gone or after.has(player) }
+      }
+  }
+}
+
+proof fn no_more_than(players: Set<Player>, court: Set<Player>) {
+  claim if is_within(players, court) {
+    players.size <= court.size and if players.size == court.size { is_within(court, players) }
+  }
+
+  if is_within(players, court) { pigeonhole(players.keys(), player => player, court.keys()) }
+}
