@@ -152,7 +152,7 @@ fn carry(take known: Set<Player>, clue: Clue) -> Set<Player> {
 }
 
 // Whether a team that had these players on the court at each moment could have made these plays.
-spec fn fits(courts: [Set<Player>], plays: [Play], side: Side) -> Bool {
+pub spec fn fits(courts: [Set<Player>], plays: [Play], side: Side) -> Bool {
   courts.size == plays.size + 1
     and every court in courts { court.size == 5 }
     and every at, play in plays { allows(play, side, courts[at], courts[at + 1]) }
@@ -177,7 +177,7 @@ spec fn allows(play: Play, side: Side, before: Set<Player>, after: Set<Player>) 
     and if is_on_court and play.player is some(actor) { before.has(actor) }
 }
 
-spec fn is_true_of(lineup: Lineup, court: Set<Player>) -> Bool {
+pub spec fn is_true_of(lineup: Lineup, court: Set<Player>) -> Bool {
   match lineup {
     :five(players) => is_within(players, court) and is_within(court, players)
     :partial(players) => is_within(players, court)

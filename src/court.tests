@@ -3,18 +3,9 @@ import ./sheet { Action }
 
 // Describes team A's lineup at each moment, leaving out repeats.
 fn lineups(plays: Str) -> List<Text> {
-  var described = reconstruct(fixtures.period(plays).plays, :a).map(lineup => match lineup {
-    :five(players) => jerseys(players)
-    :partial(players) => jerseys(players) + "?"
-    :conflict(line) => "conflict at {line}"
-  })
-
+  var described = reconstruct(fixtures.period(plays).plays, :a).map(fixtures.describe)
   described.dedup()
   described
-}
-
-fn jerseys(players: Set<Player>) -> Text {
-  players.map(player => player.key.replace("#", "")).sorted().join("")
 }
 
 const starters = "starters A1 A2 A3 A4 A5,"

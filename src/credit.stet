@@ -1,5 +1,5 @@
 // Which moment of a period each play counts at. Moment n is the one just before play n.
-import ./sheet { Play }
+import ./sheet { Play, Side }
 
 // Returns the moment whose lineups get the credit for a play, or none for a free throw that no foul
 // explains. It has to have its foul's time, so that it can't be pinned on an older foul when the
@@ -35,4 +35,41 @@ spec fn explains(foul: Play, shot: Play) -> Bool {
     and committed == awarded_for
     and foul.side != shot.side
     and foul.clock == shot.clock
+}
+
+pub data Credit { play: Play, moment: Size }
+
+pub fn credits(plays: [Play]) -> List<Credit> {
+  claim result.map(credit => credit.play) == plays
+  claim every side: Side {
+    points_before(result, plays.size + 1, side) == plays.sum(play => play.points_for(side))
+  }
+
+  claim every at, credit in result {
+    credit.moment <= at and moment_of(plays, at) == credit.moment
+  }
+
+  List.filled_by(plays.size, at => Credit {
+    play: plays[at],
+    moment: moment_of(plays, at) else panic("the reader refuses a free throw with no foul"),
+  })
+}
+
+// Returns the credits for the moments from `first` to `last`, including both.
+pub fn between(all: [Credit], first: Size, last: Size) -> List<Credit> {
+  require first <= last
+  claim every credit in result { all.has(credit) and first <= credit.moment <= last }
+  claim every side: Side {
+    points(result, side) == points_before(all, last + 1, side) - points_before(all, first, side)
+  }
+
+  all.filter(credit => first <= credit.moment <= last)
+}
+
+pub fn points(counted: [Credit], side: Side) -> Int {
+  counted.sum(credit => credit.play.points_for(side))
+}
+
+pub spec fn points_before(all: [Credit], moment: Int, side: Side) -> Int {
+  all.sum(credit => if credit.moment < moment { credit.play.points_for(side) } else { 0 })
 }

@@ -1,4 +1,5 @@
 // Short ways to write the games that tests need.
+import ./court { Lineup }
 import ./reader
 import ./sheet { Period, Player, Sheet }
 
@@ -19,3 +20,16 @@ pub fn period(plays: Str) -> Period {
 }
 
 pub fn player(jersey: Int) -> Player { Player.named("#{jersey}") }
+
+// Gives the known jerseys, as in "12345", with a "?" if there are fewer than five.
+pub fn describe(lineup: Lineup) -> Text {
+  match lineup {
+    :five(players) => jerseys(players)
+    :partial(players) => jerseys(players) + "?"
+    :conflict(line) => "conflict at {line}"
+  }
+}
+
+pub fn jerseys(players: Set<Player>) -> Text {
+  players.map(each => each.key.replace("#", "")).sorted().join("")
+}
