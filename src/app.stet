@@ -1,7 +1,58 @@
 // What the coach is looking at. This module knows nothing about how it's drawn.
+import ./choice { Choice, Pick }
 import ./league { Entry }
-import ./sheet { Sheet }
+import ./report { Report }
+import ./season { Season }
+import ./sheet { Player, Sheet }
 
-pub type App { pub readonly teams: List<Entry>, pub team_row: Size = 0 }
+pub type Page = teams | players
 
-pub fn App.new(sheets: [Sheet]) -> App { App { teams: league.teams(sheets) } }
+pub data Screen { page: Page, row: Size = 0 }
+
+// The app is copied before every key, in case the view panics, so what's large is frozen.
+pub type App {
+  pub readonly sheets: Frozen<List<Sheet>>,
+  pub readonly teams: List<Entry>,
+  pub readonly team: Entry,
+  pub readonly season: Frozen<Season>,
+  pub readonly report: Report,
+  pub screen: Screen = Screen { page: :teams },
+  earlier: List<Screen> = [],  // The screens to go back through.
+}
+
+pub fn App.new(take sheets: List<Sheet>) -> App {
+  require not sheets.is_empty()
+
+  teams = league.teams(sheets)
+  season = Season.new(sheets, teams[0].id)
+  report = Report.new(season, Choice {})
+  App { sheets: Frozen.of(sheets), teams, team: teams[0], season: Frozen.of(season), report }
+}
+
+// Coming back to the same team keeps its combination.
+pub fn App.open_team(edit self, team: Entry) {
+  if team.id != @team.id {
+    @team = team
+    @season = Frozen.of(Season.new(@sheets.value, team.id))
+    @choose(Choice {})
+  }
+
+  @open(:players)
+}
+
+// Gives a player this pick, or takes it away if he already has it.
+pub fn App.toggle(edit self, player: Player, pick: Pick) {
+  var choice = copy @report.choice
+  choice.set(player, if choice.picks.get(player) == pick { none } else { pick })
+  @choose(choice)
+}
+
+pub fn App.choose(edit self, choice: Choice) { @report = Report.new(@season.value, choice) }
+
+fn App.open(edit self, take page: Page) { @earlier.push(replace(edit @screen, Screen { page })) }
+
+pub fn App.can_go_back(self) -> Bool { not @earlier.is_empty() }
+
+pub fn App.go_back(edit self) {
+  if @earlier.pop() is some(screen) { @screen = screen }
+}

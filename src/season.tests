@@ -21,3 +21,9 @@ test "a player who changes jerseys is still one player" {
   expect players.map(member => "{member.jersey} {member.name}")
     == ["4 Rey", "10 Migs", "23 Jun PEÑA"]
 }
+
+test "a rate is the margin per 40 minutes, in tenths" {
+  expect Tally { seconds: 600, scored: 20, conceded: 17 }.rate() == 120
+  expect Tally { seconds: 420, scored: 0, conceded: 2 }.rate() == -114
+  expect Tally { seconds: 0, scored: 1, conceded: 0 }.rate() is none
+}

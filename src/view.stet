@@ -1,26 +1,52 @@
-// What the screen shows, and what each key does.
+// What's around every page, and the list of teams.
 import extra/term_ui as ui
 import extra/tui { Style }
 import ./app { App }
+import ./cells { plain }
+import ./choice { Choice, Pick }
+import ./players_page
+import ./season { Season }
 
-const team_columns = [
-  ui.TableColumn { title: "Team" },
-  ui.TableColumn { title: "Games", width: :fit, align: :right },
-]
+const team_columns = [cells.wide_column("Team"), cells.number_column("Games")]
 
 pub fn show(edit app: App) {
-  ui.label("Five on the Floor", style: Style { bold: true })
-  app.team_row = ui.table_list(
-    "teams",
-    team_columns,
-    app.teams.size,
-    app.team_row,
-    (row, column) => {
-      team = app.teams[row]
-      if column == 0 { ui.label(team.name) } else { ui.label("{team.games}", align: :right) }
-    },
-  )
+  match app.screen.page {
+    :teams => teams_page(edit app)
+    :players => {
+      title("{app.team.name} › {app.team.games.with_noun("game", "games")}")
+      ui.text(describe(app.report.choice, app.season.value), style: cells.strong)
+      players_page.show(edit app)
+    }
+  }
 
+  if app.can_go_back() and ui.is_pressed(:escape, help: "back") { app.go_back() }
   if ui.is_pressed(:char('q'), help: "quit") { ui.quit() }
   ui.key_help()
+}
+
+fn title(text: Str) {
+  ui.label("Five on the Floor › {text}", style: Style { color: :cyan, bold: true })
+}
+
+fn teams_page(edit app: App) {
+  title("Choose a team")
+  app.screen.row = cells.list("teams", team_columns, app.teams.size, app.screen.row, at => [
+    plain(app.teams[at].name),
+    plain("{app.teams[at].games}"),
+  ])
+  if ui.is_pressed(:enter, help: "open") { app.open_team(app.teams[app.screen.row]) }
+}
+
+// Names a combination, as in "On: Jun, Migs · Off: Rey".
+fn describe(choice: Choice, season: Season) -> Text {
+  var parts = List<Text>()
+  for pick in Pick.all {
+    picked = season.players.filter(member => choice.picks.get(member.player) == pick)
+    names = picked.map(member => member.name).join(", ")
+    if not picked.is_empty() {
+      parts.push(if pick is :on { "On: {names}" } else { "Off: {names}" })
+    }
+  }
+
+  if parts.is_empty() { "Any five players" } else { parts.join(" · ") }
 }

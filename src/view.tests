@@ -1,13 +1,100 @@
 // A Session runs the view with no terminal.
 import ./reader
 
+const down = "\x1b[B"
+const escape = "\x1b"
+
+const opener = """
+  date 2026-11-07
+  team A Suns
+  A4 Jun Reyes
+  A5 Migs Santos
+  A7 Paolo Cruz
+  A10 Nilo Peña
+  A11 Rey Garcia
+  A23 Totoy Lim
+  team B Tides
+  B8 Boy Ramos
+
+  period 1 10:00
+  starters A4 A5 A7 A10
+  9:00 A4 two
+  6:00 B8 foul
+  6:00 A23 for A11
+  6:00 A4 ft made
+  5:00 B8 three
+  2:00 A23 two
+
+  period 2 10:00
+  7:00 A5 three
+  1:00 B8 two
+  """
+
+const rematch = """
+  date 2026-11-14
+  team A Bakers
+  team B Suns
+  B4 Jun Reyes
+  B5 Migs Santos
+
+  period 1 8:00
+  4:00 B5 for B4
+  3:00 B4 two
+  """
+
+fn new_app() -> App { App.new([reader.read(opener), reader.read(rematch)]) }
+
+fn render(edit session: ui.Session, edit app: App) -> Text {
+  session.render((edit provider) => with ui.View = edit provider { show(edit app) }).text()
+}
+
+// Returns the lines on the screen after each group of keys is typed, with single spaces and
+// without the blank ones.
+fn screen_after(groups: [Str]) -> List<Text> {
+  var app = new_app(), session = ui.Session.new((80, 24)), text = ""
+  for keys in groups {
+    session.send_keys(keys)
+    text = render(edit session, edit app)
+  }
+
+  text.lines().filter(line => not line.is_blank()).map(line => line.words().list().join(" "))
+}
+
 test "the teams are listed, with the one that played most first" {
-  var app = App.new([
-    reader.read("date 2026-11-07\nteam A Tides\nteam B Suns"),
-    reader.read("date 2026-11-14\nteam A Bakers\nteam B TIDES"),
-  ])
-  var session = ui.Session.new((80, 24))
-  frame = session.render((edit provider) => with ui.View = edit provider { show(edit app) })
-  rows = frame.text().lines().map(line => line.words().list().join(" "))
-  expect rows[1..5] == ["Team Games", "Tides 2", "Bakers 1", "Suns 1"]
+  expect screen_after([""])[1..5] == ["Team Games", "Suns 2", "Bakers 1", "Tides 1"]
+}
+
+test "choosing players narrows the season, and shows each one's share" {
+  lines = screen_after(["\r", "o", down.repeat(5), "f"])
+  expect lines[..7] == [
+    "Five on the Floor › Suns › 2 games",
+    "On: Jun Reyes · Off: Totoy Lim",
+    "Time For Against +/- Per 40",
+    "This combination 4:00 3 0 +3 +30.0",
+    "Other lineups 6:00 2 3 -1 -6.7",
+    "Set aside 18:00 5 2 +3 +6.7",
+    "Whole season 28:00 10 5 +5 +7.1",
+  ]
+  expect lines.has("ON 4 Jun Reyes 4:00 3-0 +3 +30.0 0:00 0-0 0 –")
+  expect lines.has("OFF 23 Totoy Lim 6:00 2-3 -1 -6.7 4:00 3-0 +3 +30.0")
+  expect lines.has("Totoy Lim For: 2 on + 3 off + 5 unknown = 10")
+  expect lines.has("all season Against: 3 on + 0 off + 2 unknown = 5")
+}
+
+test "a pick can be changed, taken back or cleared" {
+  expect screen_after(["\rof"])[1] == "Off: Jun Reyes"
+  expect screen_after(["\roo"])[1] == "Any five players"
+  expect screen_after(["\ro{down}o"])[1] == "On: Jun Reyes, Migs Santos"
+  expect screen_after(["\ro{down}fc"])[1] == "Any five players"
+}
+
+test "a combination is kept for its own team, and dropped for another" {
+  expect screen_after(["\ro", escape, "\r"])[1] == "On: Jun Reyes"
+  lines = screen_after(["\ro", escape, down + down + "\r"])
+  expect lines[..2] == ["Five on the Floor › Tides › 1 game", "Any five players"]
+  expect lines.has("Whole season 20:00 5 8 -3 -6.0")
+}
+
+test "a team with no listed players has nobody to choose" {
+  expect screen_after([down + "\rof"]).has("Set aside 8:00 0 2 -2 -10.0")
 }

@@ -1,0 +1,57 @@
+// The tables on the screen, and how numbers are written in them.
+import extra/term_ui as ui
+import extra/tui { Run, Style }
+import ./season { Tally }
+import ./sheet
+
+pub const strong = Style { bold: true }
+pub const faint = Style { dim: true }
+pub const caution = Style { color: :yellow }
+
+pub fn plain(text: Str) -> Run { Run { text } }
+
+pub fn time(tally: Tally) -> Run { plain(sheet.clock_text(tally.seconds)) }
+
+pub fn score(tally: Tally) -> Run { plain("{tally.scored}-{tally.conceded}") }
+
+pub fn margin(tally: Tally) -> Run { signed(tally.margin(), "{tally.margin().abs()}") }
+
+pub fn rate(tally: Tally) -> Run {
+  tenths = tally.rate() else return Run { text: "–", style: faint }
+  signed(tenths, "{tenths.abs() / 10}.{tenths.abs() % 10}")
+}
+
+fn signed(number: Int, digits: Str) -> Run {
+  if number == 0 { return plain(digits) }
+  if number > 0 {
+    return Run { text: "+{digits}", style: Style { color: :green } }
+  }
+
+  Run { text: "-{digits}", style: Style { color: :red } }
+}
+
+pub fn numbers(tally: Tally) -> List<Run> {
+  [time(tally), score(tally), margin(tally), rate(tally)]
+}
+
+pub fn text_column(title: Str) -> ui.TableColumn { ui.TableColumn { title, width: :fit } }
+
+pub fn wide_column(title: Str) -> ui.TableColumn { ui.TableColumn { title } }
+
+pub fn number_column(title: Str) -> ui.TableColumn {
+  ui.TableColumn { title, width: :fit, align: :right }
+}
+
+// Draws a table whose selection the arrow keys move, and returns the selected row.
+pub fn list(
+  name: Str,
+  columns: [ui.TableColumn],
+  count: Size,
+  selected: Size,
+  cells_of: fn(Size) -> List<Run>,
+) -> Size {
+  ui.table_list(name, columns, count, selected, (row, column) => {
+    cell = cells_of(row)[column]
+    ui.label(cell.text, style: cell.style, align: columns[column].align)
+  })
+}

@@ -1,0 +1,105 @@
+// The page on which players are chosen as on or off.
+import extra/term_ui as ui
+import extra/tui { Run, Style }
+import ./app { App }
+import ./cells { faint, number_column, plain, strong }
+import ./choice { Choice, Pick }
+import ./report { Report, Row }
+import ./season { Tally }
+
+const columns = [
+  ui.TableColumn { title: "", width: :fixed(4) },
+  number_column("#"),
+  cells.wide_column("Player"),
+  number_column("Time on"),
+  number_column("Score"),
+  number_column("+/-"),
+  number_column("Per 40"),
+  number_column(" Time off"),
+  number_column("Score"),
+  number_column("+/-"),
+  number_column("Per 40"),
+]
+
+pub fn show(edit app: App) {
+  summary(app.report)
+  ui.separator()
+  rows = app.report.rows
+  app.screen.row =
+    cells.list("players", columns, rows.size, app.screen.row, at => player_cells(rows[at]))
+
+  if rows.get(app.screen.row) is some(row) {
+    season_sums(app.report, row)
+    if ui.is_pressed(:char('o'), help: "on") { app.toggle(row.member.player, :on) }
+    if ui.is_pressed(:char('f'), help: "off") { app.toggle(row.member.player, :off) }
+  }
+
+  if ui.is_pressed(:char('c'), help: "clear") { app.choose(Choice {}) }
+}
+
+fn summary(report: Report) {
+  summary_line(
+    "",
+    ["Time", "For", "Against", "+/-", "Per 40"].map(title => Run { text: title, style: faint }),
+    faint,
+  )
+  tally_line("This combination", report.matching, strong)
+  tally_line("Other lineups", report.other, Style {})
+  tally_line("Set aside", report.set_aside, cells.caution)
+  tally_line("Whole season", report.total, Style {})
+}
+
+fn tally_line(title: Str, tally: Tally, style: Style) {
+  points = ["{tally.scored}", "{tally.conceded}"].map(text => plain(text))
+  summary_line(
+    title,
+    [cells.time(tally)] + points + [cells.margin(tally), cells.rate(tally)],
+    style,
+  )
+}
+
+fn summary_line(title: Str, numbers: [Run], style: Style) {
+  ui.row(() => {
+    ui.label(title, style: style, width: :fixed(17))
+    for number in numbers {
+      ui.label(
+        number.text,
+        style: Style { ..number.style, bold: style.bold },
+        align: :right,
+        width: :fixed(10),
+      )
+    }
+  })
+}
+
+fn player_cells(row: Row) -> List<Run> {
+  mark = match row.pick {
+    some(:on) => Run { text: "ON", style: Style { color: :green, bold: true } }
+    some(:off) => Run { text: "OFF", style: Style { color: :red, bold: true } }
+    none => plain("")
+  }
+
+  [mark, plain(row.member.jersey), plain(row.member.name)]
+    + cells.numbers(row.within.on)
+    + cells.numbers(row.within.off)
+}
+
+// Shows how the selected player's season adds up to the team's.
+fn season_sums(report: Report, row: Row) {
+  (on, off, unknown, total) = (row.overall.on, row.overall.off, report.set_aside, report.total)
+  ui.row(gap: 2, () => {
+    ui.column(width: :at_most(20), () => {
+      ui.label(row.member.name, style: strong)
+      ui.label("all season", style: faint)
+    })
+
+    ui.column(() => {
+      ui.label("For:     " + sum_text(on.scored, off.scored, unknown.scored, total.scored))
+      ui.label("Against: " + sum_text(on.conceded, off.conceded, unknown.conceded, total.conceded))
+    })
+  })
+}
+
+fn sum_text(on: Int, off: Int, unknown: Int, total: Int) -> Text {
+  "{on} on + {off} off + {unknown} unknown = {total}"
+}
