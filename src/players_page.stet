@@ -6,6 +6,9 @@ import ./cells { faint, number_column, plain, strong }
 import ./choice { Choice, Pick }
 import ./report { Report, Row }
 import ./season { Tally }
+import ./teammate
+
+const highlight = Style { color: :cyan, bold: true }
 
 const columns = [
   ui.TableColumn { title: "", width: :fixed(4) },
@@ -22,16 +25,27 @@ const columns = [
 ]
 
 pub fn show(edit app: App) {
-  summary(app.report)
-  ui.separator()
   rows = app.report.rows
-  app.screen.row =
-    cells.list("players", columns, rows.size, app.screen.row, at => player_cells(rows[at]))
+  best = teammate.best(rows)
+  summary(app.report)
+  suggestion(app.report, best)
+  ui.separator()
+  app.screen.row = cells.list(
+    "players",
+    columns,
+    rows.size,
+    app.screen.row,
+    at => player_cells(rows[at], best == at),
+  )
 
   if rows.get(app.screen.row) is some(row) {
     season_sums(app.report, row)
     if ui.is_pressed(:char('o'), help: "on") { app.toggle(row.member.player, :on) }
     if ui.is_pressed(:char('f'), help: "off") { app.toggle(row.member.player, :off) }
+  }
+
+  if best is some(at) and ui.is_pressed(:char('b'), help: "add best") {
+    app.toggle(rows[at].member.player, :on)
   }
 
   if ui.is_pressed(:char('c'), help: "clear") { app.choose(Choice {}) }
@@ -72,11 +86,37 @@ fn summary_line(title: Str, numbers: [Run], style: Style) {
   })
 }
 
-fn player_cells(row: Row) -> List<Run> {
+fn suggestion(report: Report, best: Size?) {
+  at = best else return ui.label(why_nobody_is_suggested(report), style: faint)
+  row = report.rows[at]
+  together = row.within.on
+  ui.styled_text(
+    [
+      plain("Best to add: "),
+      Run { text: row.member.name, style: highlight },
+      plain(", "),
+      cells.rate(together),
+      plain(" per 40 over "),
+      cells.time(together),
+      Run {
+        text: if teammate.is_small_sample(together) { " (a small sample)" } else { "" },
+        style: cells.caution,
+      },
+    ],
+    wraps: false,
+  )
+}
+
+fn why_nobody_is_suggested(report: Report) -> Str {
+  if report.matching.seconds == 0 { return "This combination has no time on the court." }
+  "That's a full five, so there's nobody to add."
+}
+
+fn player_cells(row: Row, is_best: Bool) -> List<Run> {
   mark = match row.pick {
     some(:on) => Run { text: "ON", style: Style { color: :green, bold: true } }
     some(:off) => Run { text: "OFF", style: Style { color: :red, bold: true } }
-    none => plain("")
+    none => Run { text: if is_best { "best" } else { "" }, style: highlight }
   }
 
   [mark, plain(row.member.jersey), plain(row.member.name)]

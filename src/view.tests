@@ -98,3 +98,19 @@ test "a combination is kept for its own team, and dropped for another" {
 test "a team with no listed players has nobody to choose" {
   expect screen_after([down + "\rof"]).has("Set aside 8:00 0 2 -2 -10.0")
 }
+
+test "the best teammate is named, and b adds him" {
+  lines = screen_after(["\ro"])
+  expect lines.has("Best to add: Migs Santos, +8.0 per 40 over 10:00")
+  expect lines.has("best 5 Migs Santos 10:00 5-3 +2 +8.0 0:00 0-0 0 –")
+  expect screen_after(["\rob"])[1] == "On: Jun Reyes, Migs Santos"
+  expect screen_after(["\r", down.repeat(5), "f"])
+    .has("Best to add: Jun Reyes, +30.0 per 40 over 4:00 (a small sample)")
+}
+
+test "it says why there's nobody to add" {
+  lines = screen_after(["\rbbbbbb"])
+  expect lines[1] == "On: Jun Reyes, Migs Santos, Paolo Cruz, Nilo Peña, Totoy Lim"
+  expect lines.has("That's a full five, so there's nobody to add.")
+  expect screen_after(["\rf"]).has("This combination has no time on the court.")
+}

@@ -1,0 +1,42 @@
+// Which player to add to a combination next.
+import ./report { Row }
+import ./season { Tally }
+
+// With less time than this together, a basket or two decides the rate.
+const enough_seconds = 5 * 60
+
+pub fn is_small_sample(together: Tally) -> Bool { together.seconds < enough_seconds }
+
+// Returns the position of the best teammate to add, or none if nobody else played with the
+// combination.
+pub fn best(rows: [Row]) -> Size? {
+  claim (result is none) == not rows.any(row => row.pick is none and row.within.on.seconds > 0)
+  claim if result is some(at) {
+    at < rows.size
+      and rows[at].pick is none
+      and rows[at].within.on.seconds > 0
+      and every row in rows {
+        if row.pick is none { not did_better(row.within.on, rows[at].within.on) }
+      }
+  }
+
+  var leader: Size? = none
+  for at, row in rows {
+    if row.pick is not none or row.within.on.seconds <= 0 { continue }
+    if leader is some(so_far) and rank(row.within.on) <= rank(rows[so_far].within.on) { continue }
+    leader = at
+  }
+
+  leader
+}
+
+fn rank(together: Tally) -> (Bool, Int, Int) {
+  rate = together.rate() else panic("only those who have played are ranked")
+  (not is_small_sample(together), rate, together.seconds)
+}
+
+spec fn did_better(rival: Tally, chosen: Tally) -> Bool {
+  if rival.seconds <= 0 { return false }
+  if (rival.seconds >= 300) != (chosen.seconds >= 300) { return rival.seconds >= 300 }
+  rival.rate() is some(his) and chosen.rate() is some(other) and his > other
+}
