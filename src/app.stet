@@ -1,11 +1,14 @@
 // What the coach is looking at. This module knows nothing about how it's drawn.
-import ./choice { Choice, Pick }
+import ./choice { Choice, Group, Pick }
 import ./league { Entry }
 import ./report { Report }
-import ./season { Season }
+import ./season { Season, Tally }
 import ./sheet { Player, Sheet }
 
-pub type Page = teams | players
+// One group of the season's stints, as a combination divides them.
+pub data Listing { choice: Choice, group: Group, positions: List<Size>, tally: Tally }
+
+pub type Page = teams | players | stretches(Listing)
 
 pub data Screen { page: Page, row: Size = 0 }
 
@@ -48,6 +51,16 @@ pub fn App.toggle(edit self, player: Player, pick: Pick) {
 }
 
 pub fn App.choose(edit self, choice: Choice) { @report = Report.new(@season.value, choice) }
+
+pub fn App.open_stretches(edit self, choice: Choice, group: Group) {
+  positions = choice.positions(@season.stints, group)
+  @open(:stretches(Listing {
+    choice,
+    group,
+    positions,
+    tally: choice.tally(@season.stints, group),
+  }))
+}
 
 fn App.open(edit self, take page: Page) { @earlier.push(replace(edit @screen, Screen { page })) }
 

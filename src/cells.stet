@@ -34,6 +34,11 @@ pub fn numbers(tally: Tally) -> List<Run> {
   [time(tally), score(tally), margin(tally), rate(tally)]
 }
 
+pub fn tally_sentence(subject: Str, tally: Tally) {
+  points = "{tally.scored} for, {tally.conceded} against, "
+  ui.styled_text([plain("{subject}: "), time(tally), plain(" played, " + points), margin(tally)])
+}
+
 pub fn text_column(title: Str) -> ui.TableColumn { ui.TableColumn { title, width: :fit } }
 
 pub fn wide_column(title: Str) -> ui.TableColumn { ui.TableColumn { title } }

@@ -58,8 +58,7 @@ fn stints_in(game: Sheet, position: Size, side: Side) -> List<Stint> {
   stints
 }
 
-// Each player has the name and the jersey from the last sheet that lists him. They're in the order
-// of their jerseys.
+// Each player has the name and the jersey from the last sheet that lists him.
 fn players_of(sheets: [Sheet], team: TeamId) -> List<Member> {
   var latest = Map<Player, Member>()
   for game in sheets {
@@ -67,7 +66,7 @@ fn players_of(sheets: [Sheet], team: TeamId) -> List<Member> {
     for member in game.team(side).roster { latest[member.player] = member }
   }
 
-  latest.values().sorted_by(member => (member.jersey.size, member.jersey[..]))
+  sheet.in_jersey_order(latest.values())
 }
 
 spec fn covers(stints: [Stint], sheets: [Sheet], team: TeamId) -> Bool {

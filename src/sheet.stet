@@ -22,6 +22,10 @@ pub fn Side.other(self) -> Side {
 // The jersey is text because 0 and 00 are different jerseys.
 pub data Member { player: Player, jersey: Text, name: Text }
 
+pub fn in_jersey_order(members: [Member]) -> List<Member> {
+  members.sorted_by(member => (member.jersey.size, member.jersey[..]))
+}
+
 pub data Team { id: TeamId, name: Text, roster: List<Member> = [] }
 
 // A reading of the game clock, which counts down from at most 99:59.
@@ -61,6 +65,10 @@ pub fn Period.points(self, side: Side) -> Int { @plays.sum(play => play.points_f
 
 // `number` tells apart the games that the same teams play on one day.
 pub data Sheet { date: Date, number: Int, a: Team, b: Team, periods: List<Period> }
+
+pub fn Sheet.date_text(self) -> Text {
+  if @number == 1 { "{@date}" } else { "{@date} game {@number}" }
+}
 
 pub fn Sheet.points(self, side: Side) -> Int { @periods.sum(period => period.points(side)) }
 

@@ -6,6 +6,7 @@ import ./cells { plain }
 import ./choice { Choice, Pick }
 import ./players_page
 import ./season { Season }
+import ./stretches_page
 
 const team_columns = [cells.wide_column("Team"), cells.number_column("Games")]
 
@@ -16,6 +17,17 @@ pub fn show(edit app: App) {
       title("{app.team.name} › {app.team.games.with_noun("game", "games")}")
       ui.text(describe(app.report.choice, app.season.value), style: cells.strong)
       players_page.show(edit app)
+    }
+    :stretches(listing) => {
+      title("{app.team.name} › Stretches")
+      subject = if listing.group is :set_aside {
+        "Set aside, without five identifiable players"
+      } else {
+        describe(listing.choice, app.season.value)
+      }
+
+      ui.text(subject, style: cells.strong)
+      stretches_page.show(edit app, listing)
     }
   }
 
