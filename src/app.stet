@@ -2,13 +2,13 @@
 import ./choice { Choice, Group, Pick }
 import ./league { Entry }
 import ./report { Report }
-import ./season { Season, Tally }
+import ./season { Season, Stint, Tally }
 import ./sheet { Player, Sheet }
 
 // One group of the season's stints, as a combination divides them.
 pub data Listing { choice: Choice, group: Group, positions: List<Size>, tally: Tally }
 
-pub type Page = teams | players | stretches(Listing)
+pub type Page = teams | players | stretches(Listing) | plays(Stint)
 
 pub data Screen { page: Page, row: Size = 0 }
 
@@ -62,7 +62,9 @@ pub fn App.open_stretches(edit self, choice: Choice, group: Group) {
   }))
 }
 
-fn App.open(edit self, take page: Page) { @earlier.push(replace(edit @screen, Screen { page })) }
+pub fn App.open(edit self, take page: Page) {
+  @earlier.push(replace(edit @screen, Screen { page }))
+}
 
 pub fn App.can_go_back(self) -> Bool { not @earlier.is_empty() }
 

@@ -58,6 +58,10 @@ pub fn Play.points_for(self, side: Side) -> Points {
   }
 }
 
+pub fn Play.changes_lineup(self, side: Side) -> Bool {
+  @side == side and @action is :substitution(_)
+}
+
 // The plays are in the order that they happened, which also settles those at the same time.
 pub data Period { length: Seconds, plays: List<Play> = [] }
 

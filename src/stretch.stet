@@ -41,14 +41,14 @@ pub fn cut(period: Period, side: Side) -> List<Stretch> {
     invariant stretches.sum(stretch => stretch.points(:b))
       == credit.points_before(credits, first, :b)
     invariant stretches.sum(stretch => stretch.seconds()) == period.length - start
-    invariant every at in first..last { at < plays.size and not changes_lineup(plays[at], side) }
+    invariant every at in first..last { at < plays.size and not plays[at].changes_lineup(side) }
     invariant every courts: List<Set<Player>> {
       if court.fits(courts, plays, side) {
         every stretch in stretches { is_true_throughout(stretch, courts) }
       }
     }
 
-    if last < plays.size and not changes_lineup(plays[last], side) { continue }
+    if last < plays.size and not plays[last].changes_lineup(side) { continue }
     end = if last < plays.size { plays[last].clock } else { 0 }
     stretch = Stretch {
       side,
@@ -71,10 +71,6 @@ pub fn cut(period: Period, side: Side) -> List<Stretch> {
   stretches
 }
 
-fn changes_lineup(play: Play, side: Side) -> Bool {
-  play.side == side and play.action is :substitution(_)
-}
-
 // Substitutions that are made together leave lineups between them that never played.
 fn Stretch.is_empty(self) -> Bool { @seconds() == 0 and @points(:a) == 0 and @points(:b) == 0 }
 
@@ -94,7 +90,7 @@ proof fn stays_true(
   last: Int,
 ) {
   require 0 <= first <= last <= plays.size
-  require every at in first..last { not changes_lineup(plays[at], side) }
+  require every at in first..last { not plays[at].changes_lineup(side) }
   claim if court.fits(courts, plays, side) and court.is_true_of(lineup, courts[first]) {
     every moment in first..last + 1 { court.is_true_of(lineup, courts[moment]) }
   }

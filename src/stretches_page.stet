@@ -27,13 +27,12 @@ pub fn show(edit app: App, listing: Listing) {
   })
 
   position = listing.positions.get(app.screen.row) else return
+  selected = stints[position]
   ui.separator()
 
   // A fixed height keeps the list still while the selection moves.
-  ui.column(
-    height: :fixed(2),
-    () => who_played(stints[position], app.sheets[stints[position].game]),
-  )
+  ui.column(height: :fixed(2), () => who_played(selected, app.sheets[selected.game]))
+  if ui.is_pressed(:enter, help: "plays") { app.open(:plays(selected)) }
 }
 
 fn stint_cells(stint: Stint, game: Sheet) -> List<Run> {
@@ -55,12 +54,12 @@ fn stint_cells(stint: Stint, game: Sheet) -> List<Run> {
   ]
 }
 
-fn clock_range(stint: Stint) -> Text {
+pub fn clock_range(stint: Stint) -> Text {
   "{sheet.clock_text(stint.stretch.start)} to {sheet.clock_text(stint.stretch.end).pad_start(4)}"
 }
 
 // Names the stretch's five, or says why it's set aside.
-fn who_played(stint: Stint, game: Sheet) {
+pub fn who_played(stint: Stint, game: Sheet) {
   match stint.stretch.lineup {
     :five(players) => ui.text(names(stint, game, players))
     :partial(players) => {

@@ -5,6 +5,7 @@ import ./app { App }
 import ./cells { plain }
 import ./choice { Choice, Pick }
 import ./players_page
+import ./plays_page
 import ./season { Season }
 import ./stretches_page
 
@@ -28,6 +29,10 @@ pub fn show(edit app: App) {
 
       ui.text(subject, style: cells.strong)
       stretches_page.show(edit app, listing)
+    }
+    :plays(stint) => {
+      title("{app.team.name} › Plays")
+      plays_page.show(edit app, stint)
     }
   }
 

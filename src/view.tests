@@ -145,3 +145,20 @@ test "the stretches that are set aside are listed, each with its reason" {
   expect lines.has("Set aside, as the sheet shows 1 of the five: Migs Santos")
   expect screen_after(["\ra{down}"]).join(" ").contains("no five players fit both line 9")
 }
+
+test "a stretch opens into its plays, with the free throws that were shot after it" {
+  lines = screen_after(["\r\r\r"])
+  expect lines[1..4] == [
+    "2026-11-07 against Tides, period 1",
+    "10:00 to 6:00: 4:00 played, 3 for, 0 against, +3",
+    "Jun Reyes, Migs Santos, Paolo Cruz, Nilo Peña, Rey Garcia",
+  ]
+  expect lines[9..14] == [
+    "13 10:00 Suns Nilo Peña starts",
+    "14 9:00 Suns Jun Reyes scores two 2-0",
+    "15 6:00 Tides Boy Ramos fouls",
+    "16 6:00 Suns Totoy Lim in for Rey Garcia",
+    "17 6:00 Suns Jun Reyes free throw made (counts at the foul) 3-0",
+  ]
+  expect not screen_after(["\r\r{down}\r"]).join(" ").contains("free throw")
+}

@@ -1,0 +1,72 @@
+// The page that shows the plays that count in one stretch.
+import extra/term_ui as ui
+import extra/tui { Run, Style }
+import ./app { App }
+import ./cells { number_column, plain, text_column }
+import ./season { Stint }
+import ./sheet { Play, Player, Sheet, Team }
+import ./stretches_page
+
+const columns = [
+  number_column("Line"),
+  number_column("Clock"),
+  ui.TableColumn { title: "Team", width: :at_most(16) },
+  cells.wide_column("Play"),
+  text_column("Score"),
+]
+
+pub fn show(edit app: App, stint: Stint) {
+  game = app.sheets[stint.game]
+  opponent = game.team(stint.stretch.side.other()).name
+  ui.text("{game.date_text()} against {opponent}, period {stint.period + 1}", style: cells.strong)
+  cells.tally_sentence(stretches_page.clock_range(stint), stint.tally)
+  stretches_page.who_played(stint, game)
+  ui.separator()
+  rows = play_rows(stint, game)
+  app.screen.row = cells.list("plays", columns, rows.size, app.screen.row, at => rows[at])
+}
+
+fn play_rows(stint: Stint, game: Sheet) -> List<List<Run>> {
+  side = stint.stretch.side
+  var rows = List<List<Run>>(), scored = 0, conceded = 0, has_ended = false
+  for credit in stint.stretch.credits {
+    play = credit.play
+    team = game.team(play.side)
+    style = if play.side == side { Style {} } else { cells.faint }
+    note = if has_ended { " (counts at the foul)" } else { "" }
+    scored += play.points_for(side)
+    conceded += play.points_for(side.other())
+    rows.push([
+      Run { text: "{play.line}", style: cells.faint },
+      plain(sheet.clock_text(play.clock)),
+      Run { text: team.name, style },
+      Run { text: describe(play, team) + note, style },
+      plain(if play.points_for(play.side) > 0 { "{scored}-{conceded}" } else { "" }),
+    ])
+
+    if play.changes_lineup(side) { has_ended = true }
+  }
+
+  rows
+}
+
+fn describe(play: Play, team: Team) -> Text {
+  name = name_of(play.player, team)
+  match play.action {
+    :start => "{name} starts"
+    :two => "{name} scores two"
+    :three => "{name} scores three"
+    :foul(:personal) => "{name} fouls"
+    :foul(:technical) => "{name} gets a technical"
+    :free_throw(_, true) => "{name} free throw made"
+    :free_throw(_, false) => "{name} free throw missed"
+    :substitution(leaving) => "{name} in for {name_of(leaving, team)}"
+  }
+}
+
+fn name_of(player: Player?, team: Team) -> Text {
+  known = player else return "(unknown)"
+  member = team.roster.first_where(each => each.player == known)
+    else panic("the reader refuses unlisted players")
+  member.name
+}
