@@ -1,5 +1,6 @@
 // What the coach is looking at. This module knows nothing about how it's drawn.
 import ./choice { Choice, Group, Pick }
+import ./fives { Five }
 import ./league { Entry }
 import ./report { Report }
 import ./season { Season, Stint, Tally }
@@ -8,7 +9,7 @@ import ./sheet { Player, Sheet }
 // One group of the season's stints, as a combination divides them.
 pub data Listing { choice: Choice, group: Group, positions: List<Size>, tally: Tally }
 
-pub type Page = teams | players | stretches(Listing) | plays(Stint)
+pub type Page = teams | players | fives(List<Five>) | stretches(Listing) | plays(Stint)
 
 pub data Screen { page: Page, row: Size = 0 }
 
@@ -51,6 +52,8 @@ pub fn App.toggle(edit self, player: Player, pick: Pick) {
 }
 
 pub fn App.choose(edit self, choice: Choice) { @report = Report.new(@season.value, choice) }
+
+pub fn App.open_fives(edit self) { @open(:fives(fives.within(@season.value, @report.choice))) }
 
 pub fn App.open_stretches(edit self, choice: Choice, group: Group) {
   positions = choice.positions(@season.stints, group)

@@ -60,3 +60,9 @@ pub fn list(
     ui.label(cell.text, style: cell.style, align: columns[column].align)
   })
 }
+
+// Says more about a list's selected row. Its height is fixed, so that the list keeps still.
+pub fn details(content: fn()) {
+  ui.separator()
+  ui.column(height: :fixed(2), content)
+}

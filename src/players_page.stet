@@ -50,6 +50,7 @@ pub fn show(edit app: App) {
 
   if ui.is_pressed(:char('c'), help: "clear") { app.choose(Choice {}) }
   if ui.is_pressed(:enter, help: "stretches") { app.open_stretches(app.report.choice, :matching) }
+  if ui.is_pressed(:char('l'), help: "lineups") { app.open_fives() }
   if ui.is_pressed(:char('a'), help: "set aside") { app.open_stretches(Choice {}, :set_aside) }
 }
 

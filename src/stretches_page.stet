@@ -28,10 +28,7 @@ pub fn show(edit app: App, listing: Listing) {
 
   position = listing.positions.get(app.screen.row) else return
   selected = stints[position]
-  ui.separator()
-
-  // A fixed height keeps the list still while the selection moves.
-  ui.column(height: :fixed(2), () => who_played(selected, app.sheets[selected.game]))
+  cells.details(() => who_played(selected, app.sheets[selected.game]))
   if ui.is_pressed(:enter, help: "plays") { app.open(:plays(selected)) }
 }
 

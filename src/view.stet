@@ -4,6 +4,7 @@ import extra/tui { Style }
 import ./app { App }
 import ./cells { plain }
 import ./choice { Choice, Pick }
+import ./fives_page
 import ./players_page
 import ./plays_page
 import ./season { Season }
@@ -18,6 +19,11 @@ pub fn show(edit app: App) {
       title("{app.team.name} › {app.team.games.with_noun("game", "games")}")
       ui.text(describe(app.report.choice, app.season.value), style: cells.strong)
       players_page.show(edit app)
+    }
+    :fives(lineups) => {
+      title("{app.team.name} › Lineups")
+      ui.text(describe(app.report.choice, app.season.value), style: cells.strong)
+      fives_page.show(edit app, lineups)
     }
     :stretches(listing) => {
       title("{app.team.name} › Stretches")

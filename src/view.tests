@@ -162,3 +162,25 @@ test "a stretch opens into its plays, with the free throws that were shot after 
   ]
   expect not screen_after(["\r\r{down}\r"]).join(" ").contains("free throw")
 }
+
+test "a combination's lineups are compared, and each opens into its stretches" {
+  lines = screen_after(["\rol"])
+  expect lines[2] == "2 lineups: 10:00 played, 5 for, 3 against, +2"
+  expect lines[5..7] == ["4 5 7 10 23 6:00 2-3 -1 -6.7", "4 5 7 10 11 4:00 3-0 +3 +30.0"]
+  expect screen_after(["\rol{down}\r"])[1..3] == [
+    "On: Jun Reyes, Migs Santos, Paolo Cruz, Nilo Peña, Rey Garcia",
+    "1 stretch: 4:00 played, 3 for, 0 against, +3",
+  ]
+  expect screen_after(["\rol\r", escape, escape])[1] == "On: Jun Reyes"
+}
+
+test "no keys can break the screen, whatever its size" (choices: List<u8>, columns: u8, rows: u8) {
+  var app = new_app(), session = ui.Session.new((columns % 120, rows % 40))
+  _ = render(edit session, edit app)
+  for choice in choices.first_items(60) {
+    events = session.active_events()
+    session.send_event(events[choice % events.size])
+    _ = render(edit session, edit app)
+    expect app.can_go_back() == (app.screen.page is not :teams)
+  }
+}

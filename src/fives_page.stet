@@ -1,0 +1,26 @@
+// The page that compares the five-player lineups in a combination.
+import extra/term_ui as ui
+import ./app { App }
+import ./cells { number_column }
+import ./fives { Five }
+
+const columns = [
+  cells.wide_column("On the court"),
+  number_column("  Time"),
+  number_column("  Score"),
+  number_column(" +/-"),
+  number_column(" Per 40"),
+]
+
+pub fn show(edit app: App, lineups: [Five]) {
+  cells.tally_sentence(lineups.size.with_noun("lineup", "lineups"), app.report.matching)
+  ui.separator()
+  app.screen.row = cells.list("fives", columns, lineups.size, app.screen.row, at => {
+    jerseys = lineups[at].members.map(member => member.jersey.pad_start(2)).join(" ")
+    [cells.plain(jerseys)] + cells.numbers(lineups[at].tally)
+  })
+
+  selected = lineups.get(app.screen.row) else return
+  cells.details(() => ui.text(selected.members.map(member => member.name).join(", ")))
+  if ui.is_pressed(:enter, help: "stretches") { app.open_stretches(selected.choice(), :matching) }
+}
