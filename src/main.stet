@@ -4,15 +4,17 @@
 import cli
 import io
 import screen_io { ScreenIo }
+import system
 import terminal
 import extra/term_ui as ui
 import ./app { App }
-import ./reader
-import ./sheet { Sheet }
+import ./loader
 import ./view
 
 // Shows how a basketball team scored with chosen players on or off the court.
-data Options { sheets: Sources }
+data Options {
+  sheets: Sources,  // a score sheet, or a folder of .txt score sheets
+}
 
 type Sources = List<cli.File> where it.size > 0, "name at least one score sheet"
 
@@ -36,10 +38,9 @@ fn run_on_screen(edit app: App) -> ui.Ending {
 
 fn main() -> u8 {
   options = cli.read<Options>("five") catch e { return cli.report(e) }
-  var sheets = List<Sheet>()
-  for file in options.sheets {
-    text = io.read_text(file.path()) catch e { return io.report(1, "five: {e}") }
-    sheets.push(reader.read(text) catch e { return io.report(1, "five: {file}: {e.message}") })
+  sheets = loader.load(options.sheets.map(file => file.path())) catch problems {
+    for line in problems.lines { Log.line("five: {system.unquoted_line(line)}") }
+    return 1
   }
 
   var app = App.new(sheets)

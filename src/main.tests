@@ -44,3 +44,11 @@ test "it says so if there's no terminal" {
   Terminal.attached = false
   expect main() == 1 and Log.lines.any(line => line.contains("can't use the terminal"))
 }
+
+test "a bad sheet is reported before the screen is taken over" {
+  run_as_written()
+  Fs.write_file("season/1.txt", opener + "period one")
+  expect main() == 1
+  expect Stdout.out.is_empty()
+  expect Log.lines.any(line => line.contains("five: season/1.txt:4: expected \"period 1\""))
+}

@@ -22,9 +22,11 @@ type Draft {
   is_over: Bool = false,
 }
 
+const byte_order_mark = "\u{feff}"
+
 pub fn read(text: Str) -> Sheet {
   var draft = Draft {}
-  for index, line in text.lines() {
+  for index, line in text.trim_prefix(byte_order_mark).lines() {
     words = unicode.words(line)
     if words.is_empty() or words[0].starts_with("#") { continue }
     draft.read_line(index + 1, words) catch e {

@@ -83,3 +83,10 @@ pub fn Sheet.team(self, side: Side) -> edit Team {
 pub fn Sheet.side_of(self, team: TeamId) -> Side? {
   if @a.id == team { :a } else if @b.id == team { :b } else { none }
 }
+
+pub fn Sheet.is_same_game(self, other: Sheet) -> Bool {
+  @date == other.date
+    and @number == other.number
+    and @side_of(other.a.id) is not none
+    and @side_of(other.b.id) is not none
+}

@@ -1,0 +1,56 @@
+// Loads score sheets from files and folders.
+import io
+import ./reader
+import ./sheet { Sheet }
+
+// Each problem is a line for the coach to read.
+pub data Problems { lines: List<Text> }
+
+// `files` has the name of the file that each sheet came from.
+type Loader { sheets: List<Sheet> = [], files: List<Text> = [], problems: List<Text> = [] }
+
+// Returns the sheets in order of date. It fails if any can't be used, since a season with a game
+// missing or doubled would look right and be wrong.
+pub fn load(sources: [Path]) -> List<Sheet> {
+  var loader = Loader {}
+  for source in sources {
+    loader.add_source(source) catch e { loader.problems.push(e.unquoted()) }
+  }
+
+  if not loader.problems.is_empty() { fail Problems { lines: loader.problems } }
+  loader.sheets.sorted_by(game => (game.date, game.number))
+}
+
+fn Loader.add_source(edit self, source: Path) {
+  if io.stat(source)?.kind != :folder { return @add_file(source) }
+  names = io.list_names(source).filter(name => is_sheet_name(name))
+  if names.is_empty() {
+    @problems.push("{source.display()}: there are no .txt sheets in this folder")
+  }
+
+  for name in names {
+    @add_file("{source}/{name}") catch e { @problems.push(e.unquoted()) }
+  }
+}
+
+// Names that begin with a dot are left by editors and by macOS.
+fn is_sheet_name(name: Str) -> Bool {
+  name.lower_ascii().ends_with(".txt") and not name.starts_with(".")
+}
+
+fn Loader.add_file(edit self, path: Path) {
+  file = path.display()
+  text = io.read_text(path)
+  game = reader.read(text) catch mistake {
+    place = if mistake.line is some(line) { "{file}:{line}" } else { file }
+    return @problems.push("{place}: {mistake.message}")
+  }
+
+  if @sheets.find_where(earlier => earlier.is_same_game(game)) is some(at) {
+    advice = "If they played twice that day, add \"game 2\" after the date."
+    return @problems.push("{file}: this is the same game as {@files[at]}. {advice}")
+  }
+
+  @sheets.push(game)
+  @files.push(file)
+}

@@ -1,0 +1,50 @@
+import system { FakeDisk }
+import unix { FileInfo }
+import ./fixtures { sheet_text }
+
+with Fs, Disk, FileInfo = FakeDisk.new()
+
+fn problems_in(sources: [Path]) -> List<Text> {
+  _ = load(sources) catch e { return e.lines }
+  []
+}
+
+test "files and folders are loaded in order of date" {
+  Fs.write_file("season/a.txt", sheet_text("", day: 9))
+  Fs.write_file("season/b.TXT", "\u{feff}" + sheet_text("", day: 2))
+  Fs.write_file("season/._a.txt", "junk")
+  Fs.write_file("season/photo.jpg", "junk")
+  Fs.write_file("extra", sheet_text("", day: 5))
+  expect load(["season", "extra"]).map(game => game.date.day) == [2, 5, 9]
+}
+
+test "every sheet that can't be used is reported" {
+  Fs.write_file("season/1.txt", sheet_text("period 1 10:00\n9:00 A9 two"))
+  Fs.write_file("season/2.txt", "")
+  Fs.write_file("season/3.txt", [0xff])
+  Fs.write_file("season/4.txt", sheet_text(""))
+  Fs.write_file("photos/1.jpg", "")
+  expect problems_in(["season", "photos", "gone.txt"]) == [
+    "season/1.txt:21: A9 isn't listed on team A",
+    "season/2.txt: there's no line such as \"date 2026-11-07\"",
+    "season/3.txt: it isn't UTF-8 text",
+    "photos: there are no .txt sheets in this folder",
+    "gone.txt: no such file or folder",
+  ]
+}
+
+test "a game isn't counted twice, even from the other team's copy" {
+  Fs.write_file("ours.txt", "date 2026-11-07\nteam A Suns\nteam B Tides")
+  Fs.write_file("theirs.txt", "date 2026-11-07\nteam A TIDES\nteam B Suns")
+  second: Path = if each(true, false) { "ours.txt" } else { "theirs.txt" }
+  [problem] = problems_in(["ours.txt", second]) else panic("expected one problem")
+  expect problem.starts_with("{second.display()}: this is the same game as ours.txt.")
+}
+
+test "a team can play more than once in a day" {
+  Fs.write_file("day/1.txt", "date 2026-11-07 game 2\nteam A Suns\nteam B Tides")
+  Fs.write_file("day/2.txt", "date 2026-11-07\nteam A Suns\nteam B Tides")
+  Fs.write_file("day/3.txt", "date 2026-11-07\nteam A Suns\nteam B Bakers")
+  expect load(["day"]).map(game => game.date_text())
+    == ["2026-11-07", "2026-11-07", "2026-11-07 game 2"]
+}
