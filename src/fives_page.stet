@@ -5,7 +5,8 @@ import ./cells { number_column }
 import ./fives { Five }
 
 const columns = [
-  cells.wide_column("On the court"),
+  cells.text_column("On the court"),
+  cells.wide_column(""),
   number_column("  Time"),
   number_column("  Score"),
   number_column(" +/-"),
@@ -17,7 +18,8 @@ pub fn show(edit app: App, lineups: [Five]) {
   ui.separator()
   app.screen.row = cells.list("fives", columns, lineups.size, app.screen.row, at => {
     jerseys = lineups[at].members.map(member => member.jersey.pad_start(2)).join(" ")
-    [cells.plain(jerseys)] + cells.numbers(lineups[at].tally)
+    first_names = lineups[at].members.map(member => member.name.cut(' ').0).join(", ")
+    [cells.plain(jerseys), cells.plain(" " + first_names)] + cells.numbers(lineups[at].tally)
   })
 
   selected = lineups.get(app.screen.row) else return

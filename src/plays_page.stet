@@ -31,6 +31,7 @@ fn play_rows(stint: Stint, game: Sheet) -> List<List<Run>> {
   var rows = List<List<Run>>(), scored = 0, conceded = 0, has_ended = false
   for credit in stint.stretch.credits {
     play = credit.play
+    if play.action is :start { continue }  // The five are already named above the list.
     team = game.team(play.side)
     style = if play.side == side { Style {} } else { cells.faint }
     note = if has_ended { " (counts at the foul)" } else { "" }

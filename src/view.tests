@@ -153,8 +153,7 @@ test "a stretch opens into its plays, with the free throws that were shot after 
     "10:00 to 6:00: 4:00 played, 3 for, 0 against, +3",
     "Jun Reyes, Migs Santos, Paolo Cruz, Nilo Peña, Rey Garcia",
   ]
-  expect lines[9..14] == [
-    "13 10:00 Suns Nilo Peña starts",
+  expect lines[6..10] == [
     "14 9:00 Suns Jun Reyes scores two 2-0",
     "15 6:00 Tides Boy Ramos fouls",
     "16 6:00 Suns Totoy Lim in for Rey Garcia",
@@ -166,7 +165,10 @@ test "a stretch opens into its plays, with the free throws that were shot after 
 test "a combination's lineups are compared, and each opens into its stretches" {
   lines = screen_after(["\rol"])
   expect lines[2] == "2 lineups: 10:00 played, 5 for, 3 against, +2"
-  expect lines[5..7] == ["4 5 7 10 23 6:00 2-3 -1 -6.7", "4 5 7 10 11 4:00 3-0 +3 +30.0"]
+  expect lines[5..7] == [
+    "4 5 7 10 23 Jun, Migs, Paolo, Nilo, Totoy 6:00 2-3 -1 -6.7",
+    "4 5 7 10 11 Jun, Migs, Paolo, Nilo, Rey 4:00 3-0 +3 +30.0",
+  ]
   expect screen_after(["\rol{down}\r"])[1..3] == [
     "On: Jun Reyes, Migs Santos, Paolo Cruz, Nilo Peña, Rey Garcia",
     "1 stretch: 4:00 played, 3 for, 0 against, +3",
