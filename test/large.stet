@@ -1,0 +1,29 @@
+// Runs the built program on far more than a league plays: 2,000 games for one team, and then a
+// period of 10,000 plays.
+import io
+import time { Date }
+import ./driver
+
+const opener: [u8] = embed "../samples/2026-11-07.txt"  // The Suns won this game 74-55.
+
+fn main() {
+  io.make_folders("season")
+  text = opener.utf8() else panic("the sample isn't UTF-8")
+  for day in 0..2000 {
+    date = Date.from_day_number(day)
+    io.save("season/{date}.txt", text.replace("2026-11-07", "{date}"), durable: false)
+  }
+
+  heading = text.cut_text("period 1").0 + "period 1 10:00\nstarters A0 A4 A5 A7 A9\n"
+  plays = "5:00 B1 foul\n5:00 A11 for A9\n5:00 A4 ft made\n5:00 A9 for A11\n"
+  io.save("season/long.txt", heading + plays.repeat(2500))
+
+  driver.play([
+    ("", "Sampaloc Suns 2001"),
+    ("\r", "Whole season 80010:00 {2000 * 74 + 2500} {2000 * 55}"),
+    ("o", "On: Nilo Peña"),
+    ("l", "› Lineups"),
+    ("\r", "› Stretches"),
+    ("\r", "› Plays"),
+  ])
+}
