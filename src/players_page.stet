@@ -24,19 +24,18 @@ const columns = [
   number_column("Per 40"),
 ]
 
+// On a narrow screen these columns are left out, in this order, until there's room for the names.
+const spare_columns = [9, 5, 10, 6]
+const name_column = 2
+const name_width = 16
+
 pub fn show(edit app: App) {
   rows = app.report.rows
   best = teammate.best(rows)
   summary(app.report)
   suggestion(app.report, best)
   ui.separator()
-  app.screen.row = cells.list(
-    "players",
-    columns,
-    rows.size,
-    app.screen.row,
-    at => player_cells(rows[at], best == at),
-  )
+  player_table(edit app, List.filled_by(rows.size, at => player_cells(rows[at], best == at)))
 
   if rows.get(app.screen.row) is some(row) {
     season_sums(app.report, row)
@@ -77,13 +76,13 @@ fn tally_line(title: Str, tally: Tally, style: Style) {
 
 fn summary_line(title: Str, numbers: [Run], style: Style) {
   ui.row(() => {
-    ui.label(title, style: style, width: :fixed(17))
+    ui.label(title, style: style, width: :fixed(16))
     for number in numbers {
       ui.label(
         number.text,
         style: Style { ..number.style, bold: style.bold },
         align: :right,
-        width: :fixed(10),
+        width: :fixed(9),
       )
     }
   })
@@ -113,6 +112,44 @@ fn suggestion(report: Report, best: Size?) {
 fn why_nobody_is_suggested(report: Report) -> Str {
   if report.matching.seconds == 0 { return "This combination has no time on the court." }
   "That's a full five, so there's nobody to add."
+}
+
+fn player_table(edit app: App, rows: [List<Run>]) {
+  ui.with_size((width, _) => {
+    shown = columns_within(width, rows)
+    app.screen.row = cells.list(
+      "players",
+      shown.map(column => sized(column, rows)),
+      rows.size,
+      app.screen.row,
+      at => shown.map(column => rows[at][column]),
+    )
+  })
+}
+
+fn columns_within(width: Size, rows: [List<Run>]) -> List<Int> {
+  var shown = List.filled_by(columns.size, column => column)
+  for spare in spare_columns {
+    // Each column is followed by a gap, or by the scrollbar.
+    if shown.sum(column => width_of(column, rows) + 1) <= width { break }
+    shown.retain(column => column != spare)
+  }
+
+  shown
+}
+
+// A column that's left to fit its cells would keep the width of whichever one had its place before.
+fn sized(column: Size, rows: [List<Run>]) -> ui.TableColumn {
+  if column == name_column { return columns[column] }
+  ui.TableColumn { ..columns[column], width: :fixed(width_of(column, rows)) }
+}
+
+fn width_of(column: Size, rows: [List<Run>]) -> Int {
+  if column == name_column { return name_width }
+  if columns[column].width is :fixed(width) { return width }
+  var widest = columns[column].title.size
+  for row in rows { widest = max(widest, row[column].text.char_count()) }
+  widest
 }
 
 fn player_cells(row: Row, is_best: Bool) -> List<Run> {

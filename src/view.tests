@@ -50,8 +50,8 @@ fn render(edit session: ui.Session, edit app: App) -> Text {
 
 // Returns the lines on the screen after each group of keys is typed, with single spaces and
 // without the blank ones.
-fn screen_after(groups: [Str]) -> List<Text> {
-  var app = new_app(), session = ui.Session.new((80, 24)), text = ""
+fn screen_after(groups: [Str], width: Int = 80) -> List<Text> {
+  var app = new_app(), session = ui.Session.new((width, 24)), text = ""
   for keys in groups {
     session.send_keys(keys)
     text = render(edit session, edit app)
@@ -79,6 +79,11 @@ test "choosing players narrows the season, and shows each one's share" {
   expect lines.has("OFF 23 Totoy Lim 6:00 2-3 -1 -6.7 4:00 3-0 +3 +30.0")
   expect lines.has("Totoy Lim For: 2 on + 3 off + 5 unknown = 10")
   expect lines.has("all season Against: 3 on + 0 off + 2 unknown = 5")
+}
+
+test "a narrow screen leaves out columns before it cuts names or numbers" {
+  expect screen_after(["\r"], width: 70).has("23 Totoy Lim 6:00 2-3 -6.7 4:00 3-0 +30.0")
+  expect screen_after(["\r"], width: 60).has("23 Totoy Lim 6:00 2-3 4:00 3-0")
 }
 
 test "a pick can be changed, taken back or cleared" {
