@@ -40,6 +40,7 @@ fn is_sheet_name(name: Str) -> Bool {
 
 fn Loader.add_file(edit self, path: Path) {
   file = path.display()
+  if @files.has(file) { return @problems.push("{file}: this sheet is named twice") }
   text = io.read_text(path)
   game = reader.read(text) catch mistake {
     place = if mistake.line is some(line) { "{file}:{line}" } else { file }

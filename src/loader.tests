@@ -36,9 +36,9 @@ test "every sheet that can't be used is reported" {
 test "a game isn't counted twice, even from the other team's copy" {
   Fs.write_file("ours.txt", "date 2026-11-07\nteam A Suns\nteam B Tides")
   Fs.write_file("theirs.txt", "date 2026-11-07\nteam A TIDES\nteam B Suns")
-  second: Path = if each(true, false) { "ours.txt" } else { "theirs.txt" }
-  [problem] = problems_in(["ours.txt", second]) else panic("expected one problem")
-  expect problem.starts_with("{second.display()}: this is the same game as ours.txt.")
+  expect problems_in(["ours.txt", "ours.txt"]) == ["ours.txt: this sheet is named twice"]
+  [problem] = problems_in(["ours.txt", "theirs.txt"]) else panic("expected one problem")
+  expect problem.starts_with("theirs.txt: this is the same game as ours.txt.")
 }
 
 test "a team can play more than once in a day" {
