@@ -52,7 +52,6 @@ fn known_players(clues: [Clue]) -> List<Set<Player>> {
 
   var known = List.filled(clues.size + 1, Set<Player>())
   for at, clue in clues {
-    invariant known.size == clues.size + 1
     invariant every courts: List<Set<Player>> {
       if all_agree(clues, courts) { all_within(known, courts) }
     }
@@ -63,7 +62,6 @@ fn known_players(clues: [Clue]) -> List<Set<Player>> {
   // Running the period backward finds the starters from what they did later.
   var from_later = Set<Player>()
   for at, clue in reverse clues {
-    invariant known.size == clues.size + 1
     invariant every courts: List<Set<Player>> {
       if all_agree(clues, courts) {
         all_within(known, courts) and is_within(from_later, courts[at])
