@@ -19,3 +19,25 @@
    chose as on, and nobody I chose as off.
 6. The suggested teammate really played with my combination, and nobody did better with it.
 7. No game is counted twice, and no sheet or line is skipped because it couldn't be read.
+
+## Other rules
+- Each period's starters are inferred afresh. Nobody is carried over a break, and being on the
+  roster doesn't put anyone on the court.
+- A basket, a personal foul, a free throw or a substitution shows that a player was on the court. A
+  technical foul doesn't, since the bench can get one.
+- An unnamed substitute is identified by his next action. After `A9 for A?`, each of the other four
+  is unknown until he shows up again. Nobody is identified by elimination.
+- If a team's plays contradict each other, its whole period is set aside, since nothing says when
+  the missing substitution was made.
+- Only a team's own five has to be known. The opponents' lineup doesn't matter.
+- A team that plays short-handed has no five, so write `A? for A4` and that play is set aside.
+- Plays at the same time count in the order of their lines. A lineup with no time and no points
+  isn't listed.
+- A player who missed a game is off for it.
+- Names match whatever their case. A player with no name is known by his jersey, as "#3". The
+  stretches show the jerseys worn that day, and the other pages each player's latest.
+- Teammates are ranked by the rate as it's shown, to a tenth. A tie goes to more time together, and
+  then to the lower jersey.
+- Two sheets are the same game if they have the same date, game number and teams.
+- Only the first mistake in each sheet is reported. In a folder, hidden files and subfolders are
+  left alone.

@@ -1,3 +1,124 @@
 # Five on the Floor
-Narrows a basketball season by who was playing and who was resting. So far it reads the headings of
-score sheets, and lists their teams.
+Narrows a basketball season by who was playing and who was resting. It reads a league's score
+sheets, works out who was on the court at every moment, and shows how each combination scored, the
+best teammate to add, and the stretches of play behind the numbers.
+
+    stet build
+    tmp/main samples
+
+Name any number of sheets, or folders of `.txt` sheets. It only reads them. `samples` is a made-up
+season. Choose a team with Enter, and then choose players:
+
+```text
+Five on the Floor › Sampaloc Suns › 3 games
+On: Nilo Peña · Off: Migs Santos
+                     Time      For  Against      +/-   Per 40
+This combination     8:55       18       15       +3    +13.5
+Other lineups       97:15      176      126      +50    +20.6
+Set aside           13:50       23       19       +4    +11.6
+Whole season       120:00      217      160      +57    +19.0
+Best to add: Dodong Abad, +27.1 per 40 over 7:23
+────────────────────────────────────────────────────────────────────────────────
+      # Player             Time on  Score +/- Per 40  Time off Score +/- Per 40
+ON    0 Nilo Peña             8:55  18-15  +3  +13.5      5:41  10-6  +4  +28.2
+      4 Jun Reyes             5:24  11-13  -2  -14.8      3:31   7-2  +5  +56.9
+OFF   5 Migs Santos          62:07 106-80 +26  +16.7      8:55 18-15  +3  +13.5
+      7 Paolo Cruz            8:55  18-15  +3  +13.5      0:00   0-0   0      –
+      9 Totoy Lim             7:40  16-14  +2  +10.4      1:15   2-1  +1  +32.0
+     11 Rey Garcia            0:37    0-0   0    0.0      8:18 18-15  +3  +14.5
+best 14 Dodong Abad           7:23  18-13  +5  +27.1      1:32   0-2  -2  -52.2
+     21 Kiko dela Rosa        0:56    0-0   0    0.0      7:59 18-15  +3  +15.0
+     23 Benjie Ocampo         4:45    9-5  +4  +33.7      4:10  9-10  -1   -9.6
+
+Migs Santos  For:     166 on + 28 off + 23 unknown = 217
+all season   Against: 120 on + 21 off + 19 unknown = 160
+o on  f off  b add best  c clear  enter stretches  l lineups  a set aside
+escape back  q quit
+```
+
+Each player's row shows how the rest of your combination did with him on, and then with him off.
+"Per 40" is the margin per 40 minutes.
+
+| Key | What it does |
+|-|-|
+| Up, Down | Select a row |
+| `o`, `f` | Choose the player as on or off. Press it again to take that back |
+| `b`, `c` | Add the best teammate, or clear every choice |
+| Enter | Open the combination's stretches, and then a stretch's plays |
+| `l` | Compare the five-player lineups in the combination |
+| `a` | List the stretches that are set aside, and why |
+| Esc, `q` | Go back, or quit |
+
+## Score sheets
+A sheet is a UTF-8 text file for one game, with the plays in the order that they happened.
+
+```text
+date 2026-11-28
+
+team A Sampaloc Suns
+A4 Jun Reyes
+A5 Migs Santos
+A7 Paolo Cruz
+A9 Totoy Lim
+A11 Rey Garcia
+A14 Dodong Abad
+
+team B Tondo Tides
+B1 Boy Ramos
+B3
+
+period 1 10:00
+starters A4 A5
+9:41 A7 two
+8:50 B1 foul
+8:50 A14 for A9
+8:50 A4 ft made
+8:50 A4 ft missed
+# The scorer didn't catch this number.
+6:15 B? three
+2:30 A11 two
+
+final 5-3
+```
+
+Here Cruz, Lim and Garcia are inferred to have started, and the free throw counts for Lim's five.
+
+- A player is a team's letter and a jersey. Write `A?` when the sheet doesn't say who it was. A name
+  is optional, but spell it the same way on every sheet, since that's how a player is recognized.
+- `period` gives a period's number and length, and the clock counts down from there. Overtime is
+  just the next period.
+- `starters` is optional, and can list just those that you know.
+- The plays are `two`, `three`, `foul`, `ft made`, `ft missed`, `technical`, `technical ft made`,
+  `technical ft missed`, and `A14 for A9` when 14 comes in for 9.
+- Give a free throw the time of its foul, even if the clock was running.
+- `final` is optional. It has team A's score first, and is checked against the plays.
+- If two teams meet twice in a day, write `date 2026-11-28 game 2` on the second sheet.
+
+If a sheet can't be read, the program names its file and line, and doesn't start. If its plays don't
+show five players for a stretch, or contradict each other, that play is set aside as unknown.
+
+## What's proved
+- A player's points on, off and unknown add up to the team's total from the sheets' plays. So do the
+  points against and the time, and so do a combination, the other lineups and what's set aside.
+- A free throw counts at the other team's latest foul of its kind at that time. If a period's plays
+  are true, each play counts in a stretch whose players really were on the court at that moment.
+- If a period's plays could be true, nobody is put on the court who might not have been there, and
+  the period isn't called a conflict.
+- A stretch matches a combination just when it has five known players, with everyone chosen as on
+  and nobody chosen as off. The combination's numbers are the sums of the stretches that match.
+- Given the players' rows, a teammate is suggested whenever an unchosen one has time with the
+  combination, and no other ranks higher by the rule in NOTES.md.
+
+## What's only tested
+- That the starters who can be inferred are found, and that conflicts are noticed. Both are compared
+  with a search of every possible lineup, for sheets that name everyone in a substitution.
+- Each player's row, which is compared with simulated games whose true lineups are known.
+- Reading sheets, what each play is worth, refusing a repeated game, the rate per 40 minutes, the
+  list of lineups and all that's drawn.
+- The built program, on the samples and on a season of 2,000 games.
+
+## Where the code is
+In src/, `loader` and `reader` turn files into a `sheet`. `court` infers the lineups, `credit` ties
+free throws to fouls, `stretch` cuts up a period and `season` gathers a team's stretches. `choice`,
+`report`, `teammate` and `fives` work out the numbers. `app` holds what's open, and `view` and the
+`_page` files draw it.
