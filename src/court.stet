@@ -2,6 +2,7 @@
 // before play n, and there's one more after the last play.
 //
 // Each period stands alone, because scorers don't write down the changes that are made in a break.
+import ./evidence { Clue, agrees, all_agree, is_within, leads_to, no_more_than }
 import ./sheet { Play, Player, Side }
 
 pub type Five = Set<Player> where it.size == 5
@@ -10,9 +11,6 @@ pub type Lineup =
   | five(Five)
   | partial(Set<Player>)  // Fewer than five players are known.
   | conflict(line: Int)   // No five players fit the period's plays, from this line on.
-
-// What one play shows about who is on the court.
-type Clue = nothing | seen(Player) | swap(joins: Player?, leaves: Player?)
 
 // Returns the lineup at each moment. If the plays contradict each other, a substitution is probably
 // missing. Nothing says when it was made, so the whole period is in doubt.
@@ -126,10 +124,6 @@ fn clue_in(play: Play, side: Side) -> Clue {
   }
 }
 
-fn Clue.reversed(self) -> Clue {
-  if self is :swap(joins, leaves) { :swap(leaves, joins) } else { self }
-}
-
 // Returns who is certain to be on the court after a clue, given who was before it.
 fn carry(take known: Set<Player>, clue: Clue) -> Set<Player> {
   claim every before: Set<Player>, after: Set<Player> {
@@ -183,41 +177,6 @@ pub spec fn is_true_of(lineup: Lineup, court: Set<Player>) -> Bool {
   }
 }
 
-spec fn is_within(players: Set<Player>, court: Set<Player>) -> Bool {
-  every player in players { court.has(player) }
-}
-
 spec fn all_within(known: [Set<Player>], courts: [Set<Player>]) -> Bool {
   known.size == courts.size and every at, players in known { is_within(players, courts[at]) }
-}
-
-spec fn all_agree(clues: [Clue], courts: [Set<Player>]) -> Bool {
-  courts.size == clues.size + 1
-    and every court in courts { court.size == 5 }
-    and every at, clue in clues { agrees(clue, courts[at], courts[at + 1]) }
-}
-
-spec fn agrees(clue: Clue, before: Set<Player>, after: Set<Player>) -> Bool {
-  leads_to(clue, before, after) and leads_to(clue.reversed(), after, before)
-}
-
-spec fn leads_to(clue: Clue, before: Set<Player>, after: Set<Player>) -> Bool {
-  match clue {
-    :nothing => is_within(before, after)
-    :seen(player) => is_within(before, after) and after.has(player)
-    :swap(joins, leaves) => (if joins is some(player) {
-      after.has(player) and not before.has(player)
-    })
-      and if leaves is some(gone) {
-        every player in before { player == gone or after.has(player) }
-      }
-  }
-}
-
-proof fn no_more_than(players: Set<Player>, court: Set<Player>) {
-  claim if is_within(players, court) {
-    players.size <= court.size and if players.size == court.size { is_within(court, players) }
-  }
-
-  if is_within(players, court) { pigeonhole(players.keys(), player => player, court.keys()) }
 }

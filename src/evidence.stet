@@ -1,0 +1,43 @@
+// What a play shows about who is on the court for one team.
+import ./sheet { Player }
+
+pub type Clue = nothing | seen(Player) | swap(joins: Player?, leaves: Player?)
+
+pub fn Clue.reversed(self) -> Clue {
+  if self is :swap(joins, leaves) { :swap(leaves, joins) } else { self }
+}
+
+pub spec fn is_within(players: Set<Player>, court: Set<Player>) -> Bool {
+  every player in players { court.has(player) }
+}
+
+pub spec fn all_agree(clues: [Clue], courts: [Set<Player>]) -> Bool {
+  courts.size == clues.size + 1
+    and every court in courts { court.size == 5 }
+    and every at, clue in clues { agrees(clue, courts[at], courts[at + 1]) }
+}
+
+pub spec fn agrees(clue: Clue, before: Set<Player>, after: Set<Player>) -> Bool {
+  leads_to(clue, before, after) and leads_to(clue.reversed(), after, before)
+}
+
+pub spec fn leads_to(clue: Clue, before: Set<Player>, after: Set<Player>) -> Bool {
+  match clue {
+    :nothing => is_within(before, after)
+    :seen(player) => is_within(before, after) and after.has(player)
+    :swap(joins, leaves) => (if joins is some(player) {
+      after.has(player) and not before.has(player)
+    })
+      and if leaves is some(gone) {
+        every player in before { player == gone or after.has(player) }
+      }
+  }
+}
+
+pub proof fn no_more_than(players: Set<Player>, court: Set<Player>) {
+  claim if is_within(players, court) {
+    players.size <= court.size and if players.size == court.size { is_within(court, players) }
+  }
+
+  if is_within(players, court) { pigeonhole(players.keys(), player => player, court.keys()) }
+}
