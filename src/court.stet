@@ -2,6 +2,7 @@
 // before play n, and there's one more after the last play.
 //
 // Each period stands alone, because scorers don't write down the changes that are made in a break.
+import ./conflict
 import ./evidence { Clue, agrees, all_agree, is_within, leads_to, no_more_than }
 import ./sheet { Play, Player, Side }
 
@@ -26,9 +27,11 @@ pub fn reconstruct(plays: [Play], side: Side) -> List<Lineup> {
   }
 
   clues = plays.map(play => clue_in(play, side))
-  known = known_players(clues)
-  if not has_conflict(clues, known) { return known.map(players => lineup_of(players)) }
-  List.filled(plays.size + 1, Lineup.conflict(plays[first_conflict(clues)].line))
+  if not conflict.exists(clues) {
+    return known_players(clues).map(players => lineup_of(players))
+  }
+
+  List.filled(plays.size + 1, Lineup.conflict(plays[conflict.first(clues)].line))
 }
 
 fn lineup_of(players: Set<Player>) -> Lineup {
@@ -71,39 +74,6 @@ fn known_players(clues: [Clue]) -> List<Set<Player>> {
   }
 
   known
-}
-
-fn has_conflict(clues: [Clue], known: [Set<Player>]) -> Bool {
-  require known.size == clues.size + 1
-  claim every courts: List<Set<Player>> {
-    if all_agree(clues, courts) and all_within(known, courts) { not result }
-  }
-
-  for at, clue in clues {
-    :swap(joins, leaves) = clue else continue
-    if joins is some(player) and known[at].has(player) { return true }
-    if leaves is some(player) and known[at + 1].has(player) { return true }
-  }
-
-  known.any(players => is_crowded(players))
-}
-
-fn is_crowded(players: Set<Player>) -> Bool {
-  claim every court: Set<Player> {
-    if court.size == 5 and is_within(players, court) { not result }
-  } by {
-    no_more_than(players, court)
-  }
-
-  players.size > 5
-}
-
-// More clues can't mend a conflict, so a binary search finds the one that starts it.
-fn first_conflict(clues: [Clue]) -> Int {
-  List.filled_by(clues.size, at => at).partition_point(at => {
-    so_far = clues[..at + 1]
-    not has_conflict(so_far, known_players(so_far))
-  })
 }
 
 fn clue_in(play: Play, side: Side) -> Clue {

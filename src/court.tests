@@ -46,6 +46,26 @@ test "a conflict names the first line that can't be true" {
   expect lineups("9:00 A2 for A1, 8:00 A1 two") == ["conflict at 22"]
 }
 
+test "one unnamed substitution can't bring in a second new player" {
+  expect lineups(starters + "8:00 A? for A?, 7:00 A6 two, 6:00 A7 two") == ["conflict at 24"]
+  expect lineups(starters + "8:00 A6 for A?, 7:00 A7 two") == ["conflict at 23"]
+}
+
+test "one unnamed substitution can't send a second player to the bench" {
+  expect lineups(starters + "8:00 A6 for A?, 7:00 A1 for A6, 6:00 A2 for A3") == ["conflict at 24"]
+}
+
+test "a player who went out needs a substitution to come back" {
+  expect lineups("9:00 A6 for A1, 8:00 A7 for A?, 7:00 A1 two") == ["conflict at 23"]
+  expect lineups("9:00 A6 for A1, 8:00 A? for A?, 7:00 A1 two") == ["1?", "6?", "1?"]
+}
+
+test "a substitution changes the five, and a second can change it back" {
+  all_five = "5:00 A1 two, 4:00 A2 two, 3:00 A3 two, 2:00 A4 two, 1:00 A5 two"
+  expect lineups(starters + "8:00 A? for A?," + all_five) == ["conflict at 27"]
+  expect lineups(starters + "8:00 A? for A?, 7:00 A? for A?," + all_five) == ["12345", "?", "12345"]
+}
+
 // The model tries every five out of ten players. Plays only name the first seven, so the others
 // stand for players that the sheet never shows.
 type Jersey = Int where 1 <= it <= 7

@@ -24,13 +24,20 @@ pub spec fn agrees(clue: Clue, before: Set<Player>, after: Set<Player>) -> Bool 
 pub spec fn leads_to(clue: Clue, before: Set<Player>, after: Set<Player>) -> Bool {
   match clue {
     :nothing => is_within(before, after)
-    :seen(player) => is_within(before, after) and after.has(player)
-    :swap(joins, leaves) => (if joins is some(player) {
-      after.has(player) and not before.has(player)
-    })
-      and if leaves is some(gone) {
-        every player in before { player == gone or after.has(player) }
+    :seen(player) => is_within(before, after) and before.has(player)
+    :swap(joins, leaves) => any went in before {
+      any came in after {
+        is_swap(before, after, went, came)
+          and (leaves is none or leaves == went)
+          and (joins is none or joins == came)
       }
+    }
+  }
+}
+
+pub spec fn is_swap(before: Set<Player>, after: Set<Player>, went: Player, came: Player) -> Bool {
+  not before.has(came) and every player: Player {
+    after.has(player) == (player == came or before.has(player) and player != went)
   }
 }
 

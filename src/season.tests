@@ -27,3 +27,20 @@ test "a rate is the margin per 40 minutes, in tenths" {
   expect Tally { seconds: 420, scored: 0, conceded: 2 }.rate() == -114
   expect Tally { seconds: 0, scored: 1, conceded: 0 }.rate() is none
 }
+
+test "five new players after one substitution count for no five" {
+  game = fixtures.game("""
+    A9
+    A10
+    period 1 10:00
+    starters A1 A2 A3 A4 A5
+    8:00 A? for A?
+    7:00 A6 two
+    6:00 A7 two
+    5:00 A8 two
+    4:00 A9 two
+    3:00 A10 two
+    """)
+  stints = Season.new([game], TeamId.named("Suns")).stints
+  expect stints.map(stint => stint.stretch.lineup) == [:conflict(26), :conflict(26)]
+}
