@@ -67,6 +67,21 @@ pub data Period { length: Seconds, plays: List<Play> = [] }
 
 pub fn Period.points(self, side: Side) -> Int { @plays.sum(play => play.points_for(side)) }
 
+// Moment n lasts from the clock of the play before it until that of play n.
+pub spec fn Period.clock_from(self, moment: Int) -> Int {
+  if 0 < moment <= @plays.size { @plays[moment - 1].clock } else { @length }
+}
+
+pub spec fn Period.clock_until(self, moment: Int) -> Int {
+  if 0 <= moment < @plays.size { @plays[moment].clock } else { 0 }
+}
+
+pub spec fn Period.counts_down(self) -> Bool {
+  every later, play in @plays {
+    play.clock <= @length and every earlier in 0..later { play.clock <= @plays[earlier].clock }
+  }
+}
+
 // `number` tells apart the games that the same teams play on one day.
 pub data Sheet { date: Date, number: Int, a: Team, b: Team, periods: List<Period> }
 

@@ -3,9 +3,18 @@ import ./court { Lineup }
 import ./credit { Credit }
 import ./sheet { Period, Play, Player, Seconds, Side }
 
-// `credits` has the plays of both teams that count here. That includes the free throws for a foul
-// in this stretch, even if they were shot after it ended.
-pub data Stretch { side: Side, start: Seconds, end: Seconds, lineup: Lineup, credits: List<Credit> }
+// It covers the period's moments from `first` to `last`, where moment n is the one just before play
+// n. `credits` has the plays of both teams that count here. That includes the free throws for a
+// foul in this stretch, even if they were shot after it ended.
+pub data Stretch {
+  side: Side,
+  first: Size,
+  last: Size,
+  start: Seconds,
+  end: Seconds,
+  lineup: Lineup,
+  credits: List<Credit>,
+}
 
 pub fn Stretch.seconds(self) -> Int { @start - @end }
 
@@ -16,10 +25,21 @@ pub fn cut(period: Period, side: Side) -> List<Stretch> {
   claim result.sum(stretch => stretch.points(:a)) == period.points(:a)
   claim result.sum(stretch => stretch.points(:b)) == period.points(:b)
   claim result.sum(stretch => stretch.seconds()) == period.length
+  claim if period.counts_down() { has_each_second_once(result, 0, period.length) }
   claim every stretch in result { stretch.side == side }
 
-  // Whatever really happened, a play is only credited to players who were on the court at its
-  // moment. For a free throw, that's the moment of the foul.
+  // Each stretch runs from one of the team's substitutions to the next, and none is repeated.
+  claim every stretch in result { runs_between_substitutions(stretch, period) }
+  claim is_in_order(result)
+
+  // Nothing that's known about its lineup is thrown away.
+  claim every stretch in result {
+    identical(stretch.lineup, court.reconstruct(period.plays, side)[stretch.first])
+  }
+
+  // Whatever really happened, a stretch's players were on the court for all of it, even if it has
+  // no plays. A play is only credited to those who were there at its moment. For a free throw,
+  // that's the moment of the foul.
   claim every stretch in result {
     every each in stretch.credits { credit.credits(period.plays).has(each) }
   }
@@ -41,6 +61,16 @@ pub fn cut(period: Period, side: Side) -> List<Stretch> {
     invariant stretches.sum(stretch => stretch.points(:b))
       == credit.points_before(credits, first, :b)
     invariant stretches.sum(stretch => stretch.seconds()) == period.length - start
+    invariant first > plays.size or start == period.clock_from(first)
+    invariant if 0 < first <= plays.size { is_substitution(plays[first - 1], side) }
+    invariant if period.counts_down() { has_each_second_once(stretches, start, period.length) }
+    invariant is_in_order(stretches)
+    invariant every stretch in stretches {
+      stretch.last < first
+        and runs_between_substitutions(stretch, period)
+        and identical(stretch.lineup, lineups[stretch.first])
+    }
+
     invariant every at in first..last { at < plays.size and not plays[at].changes_lineup(side) }
     invariant every courts: List<Set<Player>> {
       if court.fits(courts, plays, side) {
@@ -52,6 +82,8 @@ pub fn cut(period: Period, side: Side) -> List<Stretch> {
     end = if last < plays.size { plays[last].clock } else { 0 }
     stretch = Stretch {
       side,
+      first,
+      last,
       start,
       end,
       lineup: lineups[first],
@@ -74,10 +106,56 @@ pub fn cut(period: Period, side: Side) -> List<Stretch> {
 // Substitutions that are made together leave lineups between them that never played.
 fn Stretch.is_empty(self) -> Bool { @seconds() == 0 and @points(:a) == 0 and @points(:b) == 0 }
 
-spec fn is_true_throughout(stretch: Stretch, courts: [Set<Player>]) -> Bool {
-  every each in stretch.credits {
-    each.moment < courts.size and court.is_true_of(stretch.lineup, courts[each.moment])
+// Nobody is given a second that he spent on the bench.
+pub proof fn every_second_is_true(
+  period: Period,
+  side: Side,
+  courts: [Set<Player>],
+  second: Int,
+  moment: Size,
+) {
+  require period.counts_down(), court.fits(courts, period.plays, side)
+  require moment <= period.plays.size,
+    period.clock_until(moment) <= second < period.clock_from(moment)
+  claim every stretch in cut(period, side) {
+    if stretch.end <= second < stretch.start { court.is_true_of(stretch.lineup, courts[moment]) }
   }
+}
+
+spec fn runs_between_substitutions(stretch: Stretch, period: Period) -> Bool {
+  plays = period.plays
+  stretch.first <= stretch.last <= plays.size
+    and (stretch.first == 0 or is_substitution(plays[stretch.first - 1], stretch.side))
+    and (stretch.last == plays.size or is_substitution(plays[stretch.last], stretch.side))
+    and (every at in stretch.first..stretch.last { not is_substitution(plays[at], stretch.side) })
+    and stretch.start == period.clock_from(stretch.first)
+    and stretch.end == period.clock_until(stretch.last)
+}
+
+spec fn is_substitution(play: Play, side: Side) -> Bool {
+  play.side == side and play.action is :substitution(_)
+}
+
+spec fn has_each_second_once(stretches: [Stretch], low: Int, high: Int) -> Bool {
+  every second: Seconds {
+    stretches.count(stretch => stretch.end <= second < stretch.start) == Int(low <= second < high)
+  }
+}
+
+spec fn is_in_order(stretches: [Stretch]) -> Bool {
+  every later in 0..stretches.size {
+    every earlier in 0..later { stretches[earlier].last < stretches[later].first }
+  }
+}
+
+spec fn is_true_throughout(stretch: Stretch, courts: [Set<Player>]) -> Bool {
+  stretch.last < courts.size
+    and (every moment in stretch.first..stretch.last + 1 {
+      court.is_true_of(stretch.lineup, courts[moment])
+    })
+    and every each in stretch.credits {
+      each.moment < courts.size and court.is_true_of(stretch.lineup, courts[each.moment])
+    }
 }
 
 // A lineup stays on the court until its own team makes a substitution.

@@ -50,3 +50,8 @@ test "a lineup that lasts no time is kept only if there were points" {
   expect stretches(starters + "6:00 A6 for A1, 6:00 A6 foul, 6:00 A7 for A2, 6:00 B1 ft made")
     == ["10:00-6:00 12345 0-0", "6:00-6:00 23456 0-1", "6:00-0:00 34567 0-0"]
 }
+
+test "a five that did nothing still has its own time" {
+  expect stretches(starters + "9:00 A6 for A1, 7:30 A7 for A2, 2:00 A1 for A6")
+    == ["10:00-9:00 12345 0-0", "9:00-7:30 23456 0-0", "7:30-2:00 34567 0-0", "2:00-0:00 13457 0-0"]
+}
