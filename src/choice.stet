@@ -20,6 +20,7 @@ pub fn Choice.set(edit self, player: Player, pick: Pick?) {
 pub type Group = matching | other | set_aside
 
 pub fn Choice.group_of(self, lineup: Lineup) -> Group {
+  claim every group: Group { (result == group) == @is_in(lineup, group) }
   claim (result is :set_aside) == (lineup is not :five(_))
   claim if lineup is :five(players) {
     (result is :matching) == every player, pick in @picks {
@@ -53,6 +54,8 @@ pub fn Choice.positions(self, stints: [Stint], group: Group) -> List<Size> {
 }
 
 pub fn Choice.tally(self, stints: [Stint], group: Group) -> Tally {
+  claim is_total(result, stints, lineup => @is_in(lineup, group))
+
   Tally {
     seconds: stints.sum(stint => if @puts(stint, group) { stint.tally.seconds } else { 0 }),
     scored: stints.sum(stint => if @puts(stint, group) { stint.tally.scored } else { 0 }),
@@ -64,9 +67,19 @@ pub data OnOff { on: Tally, off: Tally }
 
 // Divides the play of the rest of the combination by whether this player was on the court.
 pub fn Choice.on_and_off(self, stints: [Stint], player: Player) -> OnOff {
+  claim @divides(result, stints, player)
+
   var with_him = copy self, without_him = copy self
   with_him.set(player, :on)
   without_him.set(player, :off)
+  prove every lineup: Lineup {
+    with_him.is_met_by(lineup) == @is_met_with(lineup, player, :on)
+  }
+
+  prove every lineup: Lineup {
+    without_him.is_met_by(lineup) == @is_met_with(lineup, player, :off)
+  }
+
   OnOff { on: with_him.tally(stints, :matching), off: without_him.tally(stints, :matching) }
 }
 
@@ -88,6 +101,57 @@ pub proof fn on_off_and_unknown_add_up(anyone: Choice, stints: [Stint], player: 
     anyone.on_and_off(stints, player).off,
     anyone.tally(stints, :set_aside),
   )
+
+  // Each lineup is just one of the three.
+  prove every lineup: Lineup {
+    Int(anyone.is_met_with(lineup, player, :on))
+        + Int(anyone.is_met_with(lineup, player, :off))
+        + Int(anyone.is_in(lineup, :set_aside))
+      == 1
+  }
+}
+
+pub spec fn Choice.is_met_by(self, lineup: Lineup) -> Bool {
+  lineup is :five(players)
+    and every player: Player { suits(@picks.get(player), players.has(player)) }
+}
+
+// The same, with `pick` in place of whatever was chosen for one player.
+pub spec fn Choice.is_met_with(self, lineup: Lineup, player: Player, pick: Pick) -> Bool {
+  lineup is :five(players) and suits(pick, players.has(player)) and every other: Player {
+    other == player or suits(@picks.get(other), players.has(other))
+  }
+}
+
+spec fn suits(pick: Pick?, is_on_court: Bool) -> Bool {
+  match pick {
+    some(:on) => is_on_court
+    some(:off) => not is_on_court
+    none => true
+  }
+}
+
+pub spec fn Choice.is_in(self, lineup: Lineup, group: Group) -> Bool {
+  match group {
+    :matching => @is_met_by(lineup)
+    :other => lineup is :five(_) and not @is_met_by(lineup)
+    :set_aside => lineup is not :five(_)
+  }
+}
+
+pub spec fn Choice.divides(self, split: OnOff, stints: [Stint], player: Player) -> Bool {
+  is_total(split.on, stints, lineup => @is_met_with(lineup, player, :on))
+    and is_total(split.off, stints, lineup => @is_met_with(lineup, player, :off))
+}
+
+// Whether a tally is the sum of just the stints whose lineups count.
+pub spec fn is_total(whole: Tally, stints: [Stint], counts: fn(Lineup) -> Bool) -> Bool {
+  whole.seconds
+      == stints.sum(stint => if counts(stint.stretch.lineup) { stint.tally.seconds } else { 0 })
+    and whole.scored
+      == stints.sum(stint => if counts(stint.stretch.lineup) { stint.tally.scored } else { 0 })
+    and whole.conceded
+      == stints.sum(stint => if counts(stint.stretch.lineup) { stint.tally.conceded } else { 0 })
 }
 
 spec fn is_sum(whole: Tally, a: Tally, b: Tally, c: Tally) -> Bool {

@@ -7,7 +7,14 @@ pub data Tally { seconds: Int = 0, scored: Int = 0, conceded: Int = 0 }
 pub fn Tally.margin(self) -> Int { @scored - @conceded }
 
 // The margin per 40 minutes, in tenths of a point. It's none if no time was played.
-pub fn Tally.rate(self) -> Int? { @margin().mul_div(40 * 60 * 10, @seconds, :half_even) }
+pub fn Tally.rate(self) -> Int? {
+  // It's within half a tenth of the exact rate.
+  claim if @seconds > 0 and result is some(tenths) {
+    -@seconds <= 2 * (tenths * @seconds - (@scored - @conceded) * 24_000) <= @seconds
+  }
+
+  @margin().mul_div(40 * 60 * 10, @seconds, :half_even)
+}
 
 // A stretch, with its numbers and its place in the season. `game` is a position among the sheets.
 pub data Stint { game: Size, period: Size, stretch: Stretch, tally: Tally }

@@ -1,6 +1,8 @@
 // Which player to add to a combination next.
-import ./report { Row }
-import ./season { Tally }
+import ./choice { Choice, is_total }
+import ./report { Report, Row }
+import ./season { Season, Tally }
+import ./sheet { Member }
 
 // With less time than this together, a basket or two decides the rate.
 const enough_seconds = 5 * 60
@@ -35,8 +37,40 @@ fn rank(together: Tally) -> (Bool, Int, Int) {
   (not is_small_sample(together), rate, together.seconds)
 }
 
+// Going by the season's stretches, the suggested teammate played with the combination, and nobody
+// did better with it. If there's no suggestion, nobody else played with it.
+pub proof fn suggestion_is_true(shown: Report, whole: Season) {
+  require shown.is_true_of(whole)
+  claim if best(shown.rows) is some(at) {
+    shown.rows[at].within.on.seconds > 0
+      and is_together(shown.rows[at].within.on, whole.players[at], shown.choice, whole)
+  }
+
+  claim every position, rival in whole.players {
+    every his: Tally {
+      if best(shown.rows) returns suggested and is_together(his, rival, shown.choice, whole) {
+        if suggested is some(at) {
+          not did_better(his, shown.rows[at].within.on)
+        } else {
+          his.seconds <= 0
+        }
+      }
+    }
+  } by {
+    prove shown.rows[position].member == rival
+  }
+}
+
+// Whether a tally is all that an unchosen player did on the court with the combination.
+spec fn is_together(tally: Tally, member: Member, chosen: Choice, whole: Season) -> Bool {
+  not chosen.picks.has(member.player)
+    and is_total(tally, whole.stints, lineup => chosen.is_met_with(lineup, member.player, :on))
+}
+
 spec fn did_better(rival: Tally, chosen: Tally) -> Bool {
   if rival.seconds <= 0 { return false }
   if (rival.seconds >= 300) != (chosen.seconds >= 300) { return rival.seconds >= 300 }
-  rival.rate() is some(his) and chosen.rate() is some(other) and his > other
+  rival.rate() is some(his)
+    and chosen.rate() is some(other)
+    and (his > other or his == other and rival.seconds > chosen.seconds)
 }
