@@ -4,7 +4,7 @@
 // Each period stands alone, because scorers don't write down the changes that are made in a break.
 import ./conflict
 import ./evidence { Clue, agrees, all_agree, is_within, leads_to, no_more_than }
-import ./sheet { Play, Player, Side }
+import ./sheet { Member, Play, Player, Side }
 
 pub type Five = Set<Player> where it.size == 5
 
@@ -144,6 +144,12 @@ pub spec fn is_true_of(lineup: Lineup, court: Set<Player>) -> Bool {
     :five(players) => is_within(players, court) and is_within(court, players)
     :partial(players) => is_within(players, court)
     :conflict(_) => false
+  }
+}
+
+pub spec fn Lineup.is_from(self, roster: [Member]) -> Bool {
+  if self is :five(players) {
+    every player in players { sheet.is_listed(player, roster) }
   }
 }
 

@@ -76,6 +76,10 @@ fn players_of(sheets: [Sheet], team: TeamId) -> List<Member> {
   sheet.in_jersey_order(latest.values())
 }
 
+pub spec fn Season.lists_everyone(self) -> Bool {
+  every stint in @stints { stint.stretch.lineup.is_from(@players) }
+}
+
 spec fn covers(stints: [Stint], sheets: [Sheet], team: TeamId) -> Bool {
   stints.sum(stint => stint.tally.scored) == sheets.sum(game => scored_in(game, team))
     and stints.sum(stint => stint.tally.conceded) == sheets.sum(game => conceded_in(game, team))

@@ -22,6 +22,10 @@ pub fn Side.other(self) -> Side {
 // The jersey is text because 0 and 00 are different jerseys.
 pub data Member { player: Player, jersey: Text, name: Text }
 
+pub spec fn is_listed(player: Player, roster: [Member]) -> Bool {
+  any member in roster { member.player == player }
+}
+
 pub fn in_jersey_order(members: [Member]) -> List<Member> {
   members.sorted_by(member => (member.jersey.size, member.jersey[..]))
 }
