@@ -26,6 +26,12 @@ pub fn reconstruct(plays: [Play], side: Side) -> List<Lineup> {
     }
   }
 
+  claim every roster: List<Member> {
+    if every play in plays { play.is_from(side, roster) } {
+      every lineup in result { lineup.is_from(roster) }
+    }
+  }
+
   clues = plays.map(play => clue_in(play, side))
   if not conflict.exists(clues) {
     return known_players(clues).map(players => lineup_of(players))
@@ -51,8 +57,11 @@ fn known_players(clues: [Clue]) -> List<Set<Player>> {
     if all_agree(clues, courts) { all_within(result, courts) }
   }
 
+  claim only_from(clues, result)
+
   var known = List.filled(clues.size + 1, Set<Player>())
   for at, clue in clues {
+    invariant only_from(clues, known)
     invariant every courts: List<Set<Player>> {
       if all_agree(clues, courts) { all_within(known, courts) }
     }
@@ -63,6 +72,7 @@ fn known_players(clues: [Clue]) -> List<Set<Player>> {
   // Running the period backward finds the starters from what they did later.
   var from_later = Set<Player>()
   for at, clue in reverse clues {
+    invariant only_from(clues, known) and are_named_by(clues, from_later)
     invariant every courts: List<Set<Player>> {
       if all_agree(clues, courts) {
         all_within(known, courts) and is_within(from_later, courts[at])
@@ -98,6 +108,10 @@ fn clue_in(play: Play, side: Side) -> Clue {
 fn carry(take known: Set<Player>, clue: Clue) -> Set<Player> {
   claim every before: Set<Player>, after: Set<Player> {
     if is_within(old known, before) and leads_to(clue, before, after) { is_within(result, after) }
+  }
+
+  claim every roster: List<Member> {
+    if clue.is_from(roster) and all_listed(old known, roster) { all_listed(result, roster) }
   }
 
   match clue {
@@ -148,9 +162,22 @@ pub spec fn is_true_of(lineup: Lineup, court: Set<Player>) -> Bool {
 }
 
 pub spec fn Lineup.is_from(self, roster: [Member]) -> Bool {
-  if self is :five(players) {
-    every player in players { sheet.is_listed(player, roster) }
+  if self is :five(players) { all_listed(players, roster) }
+}
+
+spec fn all_listed(players: Set<Player>, roster: [Member]) -> Bool {
+  every player in players { sheet.is_listed(player, roster) }
+}
+
+// Any roster that has everyone in the clues has these players too.
+spec fn are_named_by(clues: [Clue], players: Set<Player>) -> Bool {
+  every roster: List<Member> {
+    if every clue in clues { clue.is_from(roster) } { all_listed(players, roster) }
   }
+}
+
+spec fn only_from(clues: [Clue], known: [Set<Player>]) -> Bool {
+  every players in known { are_named_by(clues, players) }
 }
 
 spec fn all_within(known: [Set<Player>], courts: [Set<Player>]) -> Bool {

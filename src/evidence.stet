@@ -1,10 +1,19 @@
 // What a play shows about who is on the court for one team.
-import ./sheet { Player }
+import ./sheet { Member, Player, is_listed }
 
 pub type Clue = nothing | seen(Player) | swap(joins: Player?, leaves: Player?)
 
 pub fn Clue.reversed(self) -> Clue {
   if self is :swap(joins, leaves) { :swap(leaves, joins) } else { self }
+}
+
+pub spec fn Clue.is_from(self, roster: [Member]) -> Bool {
+  match self {
+    :nothing => true
+    :seen(player) => is_listed(player, roster)
+    :swap(joins, leaves) => (if joins is some(came) { is_listed(came, roster) })
+      and if leaves is some(went) { is_listed(went, roster) }
+  }
 }
 
 pub spec fn is_within(players: Set<Player>, court: Set<Player>) -> Bool {

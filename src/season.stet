@@ -1,5 +1,5 @@
 // One team's season: its players, and every stretch of every game that it played.
-import ./sheet { Member, Player, Sheet, Side, TeamId }
+import ./sheet { Member, Period, Player, Sheet, Side, TeamId }
 import ./stretch { Stretch }
 
 pub data Tally { seconds: Int = 0, scored: Int = 0, conceded: Int = 0 }
@@ -32,10 +32,15 @@ pub data Season { players: List<Member>, stints: List<Stint> }
 pub fn Season.new(sheets: [Sheet], team: TeamId) -> Season {
   // The stints hold all that the sheets say of this team, and nothing else.
   claim covers(result.stints, sheets, team)
+  claim every stint in result.stints { comes_from(stint, sheets, team) }
+
+  // Everyone in a five is among the players, and so has a row and can be suggested.
+  claim if every game in sheets { game.is_well_formed() } { result.lists_everyone() }
 
   var stints = List<Stint>()
   for position, game in sheets {
     invariant covers(stints, sheets[..position], team)
+    invariant every stint in stints { comes_from(stint, sheets, team) }
 
     if game.side_of(team) is some(side) { stints.append(stints_in(game, position, side)) }
   }
@@ -47,37 +52,99 @@ fn stints_in(game: Sheet, position: Size, side: Side) -> List<Stint> {
   claim result.sum(stint => stint.tally.scored) == points_in(game, side)
   claim result.sum(stint => stint.tally.conceded) == points_in(game, side.other())
   claim result.sum(stint => stint.tally.seconds) == game.periods.sum(period => period.length)
+  claim every stint in result { stint.game == position and is_cut_from(stint, game, side) }
 
   var stints = List<Stint>()
   for at, period in game.periods {
-    stints.append(stretch.cut(period, side).map(each => Stint {
-      game: position,
-      period: at,
-      stretch: each,
-      tally: Tally {
-        seconds: each.seconds(),
-        scored: each.points(side),
-        conceded: each.points(side.other()),
-      },
-    }))
+    invariant every stint in stints { stint.game == position and is_cut_from(stint, game, side) }
+
+    stints.append(stints_of(period, side, position, at))
   }
 
   stints
 }
 
-// Each player has the name and the jersey from the last sheet that lists him.
-fn players_of(sheets: [Sheet], team: TeamId) -> List<Member> {
-  var latest = Map<Player, Member>()
-  for game in sheets {
-    side = game.side_of(team) else continue
-    for member in game.team(side).roster { latest[member.player] = member }
+fn stints_of(period: Period, side: Side, game: Size, at: Size) -> List<Stint> {
+  claim result.sum(stint => stint.tally.scored) == period.plays.sum(play => play.points_for(side))
+  claim result.sum(stint => stint.tally.conceded)
+    == period.plays.sum(play => play.points_for(side.other()))
+  claim result.sum(stint => stint.tally.seconds) == period.length
+  claim every stint in result {
+    stint.game == game and stint.period == at and is_part_of(stint, period, side)
   }
 
+  stretch.cut(period, side).map(each => Stint {
+    game,
+    period: at,
+    stretch: each,
+    tally: Tally {
+      seconds: each.seconds(),
+      scored: each.points(side),
+      conceded: each.points(side.other()),
+    },
+  })
+}
+
+// Each player has the name and the jersey from the last sheet that lists him.
+fn players_of(sheets: [Sheet], team: TeamId) -> List<Member> {
+  claim every game in sheets {
+    every member in roster_in(game, team) { sheet.is_listed(member.player, result) }
+  }
+
+  var latest = Map<Player, Member>()
+  for at, game in sheets {
+    invariant every player, member in latest { member.player == player }
+    invariant every earlier in sheets[..at] {
+      every member in roster_in(earlier, team) { latest.has(member.player) }
+    }
+
+    if game.side_of(team) is some(side) { update(edit latest, game.team(side).roster) }
+  }
+
+  prove every player, _ in latest { sheet.is_listed(player, latest.values()) }
   sheet.in_jersey_order(latest.values())
+}
+
+fn update(edit latest: Map<Player, Member>, roster: [Member]) {
+  proved require every player, member in latest { member.player == player }
+  claim every player, member in latest { member.player == player }
+  claim every member in roster { latest.has(member.player) }
+  claim every player: Player {
+    if (old latest).has(player) { latest.has(player) }
+  }
+
+  for member in roster { latest[member.player] = member }
 }
 
 pub spec fn Season.lists_everyone(self) -> Bool {
   every stint in @stints { stint.stretch.lineup.is_from(@players) }
+}
+
+spec fn roster_in(game: Sheet, team: TeamId) -> [Member] {
+  if game.a.id == team { game.a.roster } else if game.b.id == team { game.b.roster } else { [] }
+}
+
+// Whether a stint is one of this team's stretches, in the game and the period that it names.
+spec fn comes_from(stint: Stint, sheets: [Sheet], team: TeamId) -> Bool {
+  stint.game < sheets.size
+    and sheets[stint.game].side_of(team) is some(side)
+    and is_cut_from(stint, sheets[stint.game], side)
+}
+
+spec fn is_cut_from(stint: Stint, game: Sheet, side: Side) -> Bool {
+  stint.period < game.periods.size and is_part_of(stint, game.periods[stint.period], side)
+}
+
+spec fn is_part_of(stint: Stint, period: Period, side: Side) -> Bool {
+  own = stint.stretch
+  stretch.cut(period, side) returns _
+    and (any each in stretch.cut(period, side) { identical(each, own) })
+    and stint.tally.seconds == own.start - own.end
+    and stint.tally.scored == own.credits.sum(each => each.play.points_for(side))
+    and stint.tally.conceded == own.credits.sum(each => each.play.points_for(side.other()))
+    and every roster: List<Member> {
+      if every play in period.plays { play.is_from(side, roster) } { own.lineup.is_from(roster) }
+    }
 }
 
 spec fn covers(stints: [Stint], sheets: [Sheet], team: TeamId) -> Bool {

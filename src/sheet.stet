@@ -27,6 +27,8 @@ pub spec fn is_listed(player: Player, roster: [Member]) -> Bool {
 }
 
 pub fn in_jersey_order(members: [Member]) -> List<Member> {
+  claim every player: Player { is_listed(player, result) == is_listed(player, members) }
+
   members.sorted_by(member => (member.jersey.size, member.jersey[..]))
 }
 
@@ -64,6 +66,13 @@ pub fn Play.points_for(self, side: Side) -> Points {
 
 pub fn Play.changes_lineup(self, side: Side) -> Bool {
   @side == side and @action is :substitution(_)
+}
+
+// Whether everyone on one team whom the play names is on this roster.
+pub spec fn Play.is_from(self, side: Side, roster: [Member]) -> Bool {
+  if @side != side { return true }
+  (if @player is some(named) { is_listed(named, roster) })
+    and if @action is :substitution(some(leaving)) { is_listed(leaving, roster) }
 }
 
 // The plays are in the order that they happened, which also settles those at the same time.
@@ -108,4 +117,13 @@ pub fn Sheet.is_same_game(self, other: Sheet) -> Bool {
     and @number == other.number
     and @side_of(other.a.id) is not none
     and @side_of(other.b.id) is not none
+}
+
+// What the reader makes sure of.
+pub spec fn Sheet.is_well_formed(self) -> Bool {
+  every period in @periods { period.is_well_formed(@a.roster, @b.roster) }
+}
+
+pub spec fn Period.is_well_formed(self, a: [Member], b: [Member]) -> Bool {
+  @counts_down() and every play in @plays { play.is_from(:a, a) and play.is_from(:b, b) }
 }

@@ -1,7 +1,7 @@
 // Cuts a period into one team's stretches of play, at that team's substitutions.
 import ./court { Lineup }
 import ./credit { Credit }
-import ./sheet { Period, Play, Player, Seconds, Side }
+import ./sheet { Member, Period, Play, Player, Seconds, Side }
 
 // It covers the period's moments from `first` to `last`, where moment n is the one just before play
 // n. `credits` has the plays of both teams that count here. That includes the free throws for a
@@ -35,6 +35,12 @@ pub fn cut(period: Period, side: Side) -> List<Stretch> {
   // Nothing that's known about its lineup is thrown away.
   claim every stretch in result {
     identical(stretch.lineup, court.reconstruct(period.plays, side)[stretch.first])
+  }
+
+  claim every roster: List<Member> {
+    if every play in period.plays { play.is_from(side, roster) } {
+      every stretch in result { stretch.lineup.is_from(roster) }
+    }
   }
 
   // Whatever really happened, a stretch's players were on the court for all of it, even if it has
