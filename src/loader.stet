@@ -8,10 +8,13 @@ pub data Problems { lines: List<Text> }
 
 // `files` has the name of the file that each sheet came from.
 type Loader { sheets: List<Sheet> = [], files: List<Text> = [], problems: List<Text> = [] }
+  claim are_usable(@sheets)
 
 // Returns the sheets in order of date. It fails if any can't be used, since a season with a game
 // missing or doubled would look right and be wrong.
 pub fn load(sources: [Path]) -> List<Sheet> {
+  claim if succeeds { are_usable(result) }
+
   var loader = Loader {}
   for source in sources {
     loader.add_source(source) catch e { loader.problems.push(e.unquoted()) }
@@ -54,4 +57,18 @@ fn Loader.add_file(edit self, path: Path) {
 
   @sheets.push(game)
   @files.push(file)
+}
+
+spec fn are_usable(sheets: [Sheet]) -> Bool {
+  every at, game in sheets {
+    game.is_well_formed()
+      and every position, other in sheets { position == at or not repeats(game, other) }
+  }
+}
+
+spec fn repeats(game: Sheet, other: Sheet) -> Bool {
+  teams = (game.a.id, game.b.id)
+  game.date == other.date
+    and game.number == other.number
+    and (teams == (other.a.id, other.b.id) or teams == (other.b.id, other.a.id))
 }

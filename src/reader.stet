@@ -21,10 +21,16 @@ type Draft {
   periods: List<Period> = [],
   is_over: Bool = false,
 }
+  claim every period in @periods { period.is_well_formed(roster_of(@a), roster_of(@b)) }
+  claim every period in @periods {
+    every play in period.plays { play.action is not :start or play.clock == period.length }
+  }
 
 const byte_order_mark = "\u{feff}"
 
 pub fn read(text: Str) -> Sheet {
+  claim if succeeds { result.is_well_formed() }
+
   var draft = Draft {}
   for index, line in text.trim_prefix(byte_order_mark).lines() {
     words = unicode.words(line)
@@ -155,6 +161,9 @@ fn Draft.read_play(edit self, line: Int, clock: Seconds, words: [Str]) {
 }
 
 fn Draft.read_action(self, side: Side, player: Player?, words: [Str]) -> Action {
+  claim if succeeds and result is :substitution(some(leaving)) { @lists(side, leaving) }
+  claim if succeeds { result is not :start }
+
   if words.size == 2 and words[0].lower_ascii() == "for" {
     (leaving_side, leaving) = @find_player(words[1])
     if leaving_side != side { fail bad("a player can only come in for a teammate") }
@@ -187,6 +196,8 @@ fn Draft.read_final(edit self, words: [Str]) {
 }
 
 fn Draft.find_player(self, word: Str) -> (Side, Player?) {
+  claim if succeeds and result.1 is some(player) { @lists(result.0, player) }
+
   tag = parse_tag(word) else fail bad("expected a player such as A7 or B?, and not \"{word}\"")
   if tag.jersey == "?" { return (tag.side, none) }
   unlisted = "{word} isn't listed on team {tag.side.letter}"
@@ -218,3 +229,11 @@ fn parse_tag(word: Str) -> Tag? {
 }
 
 fn parse_count(word: Str) -> Int? { Int.of(try word.parse_digits(10)) }
+
+spec fn Draft.lists(self, side: Side, player: Player) -> Bool {
+  sheet.is_listed(player, roster_of(if side is :a { @a } else { @b }))
+}
+
+spec fn roster_of(team: Team?) -> [Member] {
+  if team is some(given) { given.roster } else { [] }
+}
