@@ -1,5 +1,5 @@
 // What the coach is looking at. This module knows nothing about how it's drawn.
-import ./choice { Choice, Group, Pick }
+import ./choice { Choice, Group, Pick, is_total }
 import ./fives { Five }
 import ./league { Entry }
 import ./report { Report }
@@ -23,6 +23,9 @@ pub type App {
   pub screen: Screen = Screen { page: :teams },
   earlier: List<Screen> = [],  // The screens to go back through.
 }
+  // No numbers are left over from another team or another combination.
+  claim identical(@season.value, Season.new(@sheets.value, @team.id))
+  claim @report.is_true_of(@season.value)
 
 pub fn App.new(take sheets: List<Sheet>) -> App {
   require not sheets.is_empty()
@@ -38,7 +41,7 @@ pub fn App.open_team(edit self, team: Entry) {
   if team.id != @team.id {
     @team = team
     @season = Frozen.of(Season.new(@sheets.value, team.id))
-    @choose(Choice {})
+    @report = Report.new(@season.value, Choice {})
   }
 
   @open(:players)
@@ -56,6 +59,11 @@ pub fn App.choose(edit self, choice: Choice) { @report = Report.new(@season.valu
 pub fn App.open_fives(edit self) { @open(:fives(fives.within(@season.value, @report.choice))) }
 
 pub fn App.open_stretches(edit self, choice: Choice, group: Group) {
+  // The page lists just the group's stints, under their total.
+  claim @screen.page is :stretches(listing)
+    and listing.positions == choice.positions(@season.stints, group)
+    and is_total(listing.tally, @season.stints, lineup => choice.is_in(lineup, group))
+
   positions = choice.positions(@season.stints, group)
   @open(:stretches(Listing {
     choice,
