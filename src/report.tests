@@ -1,148 +1,151 @@
-// Plays out games in which the true lineups are known, writes their sheets, and compares the
-// report with what really happened.
+// Compares reports with what really happened in simulated games.
+import ./fives
 import ./fixtures
-import ./sheet { TeamId }
+import ./reader
+import ./season { Stint }
+import ./sheet { Side, TeamId }
+import ./simulated { Event, Game, Scorer, Spell, plus }
+import ./teammate
 
-type Slot = Int where 0 <= it < 5
-type Seat = Int where 0 <= it < 3
-type Wait = Int where 0 <= it <= 40
-
-type Event =
-  | pass(Wait)
-  | we_score(Slot)
-  | they_score
-  | swap(Slot, Seat)
-  | they_foul(Slot, swaps: List<(Slot, Seat)>)
-  | we_foul(Slot, swaps: List<(Slot, Seat)>)
-  | next_period(Slot, Seat)
-
-// `history` has the five who were on the court for each second and each point.
-type Game {
-  text: Text = "",
-  periods: Int = 0,
-  clock: Int = 0,
-  court: List<Int> = [1, 2, 3, 4, 5],
-  bench: List<Int> = [6, 7, 8],
-  history: List<(List<Int>, Tally)> = [],
-}
-
-fn Game.write(edit self, play: Str) {
-  @text.add("{@clock / 60}:{(@clock % 60).zero_pad(2)} {play}\n")
-}
-
-fn Game.count(edit self, tally: Tally) { @history.push((@court, tally)) }
-
-fn Game.pass(edit self, seconds: Int) {
-  @count(Tally { seconds })
-  @clock -= seconds
-}
-
-fn Game.substitute(edit self, slot: Slot, seat: Seat) {
-  @write("A{@bench[seat]} for A{@court[slot]}")
-  swap(edit @court[slot], edit @bench[seat])
-}
-
-fn Game.start_period(edit self, lists_starters: Bool) {
-  @pass(@clock)
-  @periods += 1
-  @clock = 600
-  @text.add("period {@periods} 10:00\n")
-  if lists_starters {
-    @text.add("starters {@court.map(jersey => "A{jersey}").join(" ")}\n")
-  }
-}
-
-fn play_out(events: [Event], lists_starters: Bool) -> Game {
-  var game = Game {}
-  game.start_period(lists_starters)
-  for event in events {
-    match event {
-      :pass(seconds) => game.pass(min(seconds, game.clock))
-      :we_score(slot) => {
-        game.write("A{game.court[slot]} two")
-        game.count(Tally { scored: 2 })
-      }
-      :they_score => {
-        game.write("B1 three")
-        game.count(Tally { conceded: 3 })
-      }
-      :swap(slot, seat) => game.substitute(slot, seat)
-      :they_foul(shooter, swaps) => {
-        game.write("B2 foul")
-        game.count(Tally { scored: 1 })
-        game.write("A{game.court[shooter]} ft missed")
-        for (slot, seat) in swaps.first_items(2) { game.substitute(slot, seat) }
-        game.write("A{game.court[shooter]} ft made")
-      }
-      :we_foul(fouler, swaps) => {
-        game.write("A{game.court[fouler]} foul")
-        game.count(Tally { conceded: 1 })
-        for (slot, seat) in swaps.first_items(2) { game.substitute(slot, seat) }
-        game.write("B3 ft made")
-      }
-      :next_period(slot, seat) => {
-        game.pass(game.clock)
-        swap(edit game.court[slot], edit game.bench[seat])  // Nobody writes this one down.
-        game.start_period(lists_starters)
-      }
-    }
-  }
-
-  game.pass(game.clock)
-  game
-}
-
-fn Game.truth(self, on: [Int], off: [Int]) -> Tally {
+fn truth(games: [Game], on: [Int], off: [Int]) -> Tally {
   var sum = Tally {}
-  for (court, tally) in @history {
-    if on.all(jersey => court.has(jersey)) and not off.any(jersey => court.has(jersey)) {
-      sum = plus(sum, tally)
+  for game in games {
+    for spell in game.spells {
+      if on.all(player => spell.court.has(player))
+          and not off.any(player => spell.court.has(player)) {
+        sum = plus(sum, spell.tally)
+      }
     }
   }
 
   sum
 }
 
-fn plus(a: Tally, b: Tally) -> Tally {
-  Tally {
-    seconds: a.seconds + b.seconds,
-    scored: a.scored + b.scored,
-    conceded: a.conceded + b.conceded,
-  }
+const without_us = "date 2026-12-01\nteam A Bakers\nteam B Tides\nperiod 1 8:00\n1:00 A? two"
+
+fn season_of(games: [Game]) -> Season {
+  Season.new(games.map(game => game.sheet()) + [reader.read(without_us)], TeamId.named("Suns"))
 }
 
-fn Game.report(self, choice: Choice) -> Report {
-  Report.new(Season.new([fixtures.game(@text)], TeamId.named("Suns")), choice)
+fn Report.row(self, player: Int) -> Row {
+  @rows.first_where(row => row.member.name == "#{player}") else panic("he has no row")
 }
 
 test "with the starters listed, every number is the true one" (events: List<Event>) {
-  game = play_out(events.first_items(60), lists_starters: true)
+  games = [simulated.game(events.first_items(60), Scorer {}, each(Side.all))]
   var choice = Choice {}
   choice.set(fixtures.player(1), :on)
   choice.set(fixtures.player(2), :off)
-  report = game.report(choice)
-  expect report.set_aside == Tally {} and report.total == game.truth([], [])
-  expect report.matching == game.truth([1], [2])
+  report = Report.new(season_of(games), choice)
+  expect report.set_aside == Tally {} and report.total == truth(games, [], [])
+  expect report.matching == truth(games, [1], [2])
   expect plus(report.matching, report.other) == report.total
-  for jersey in 3..=8 {
-    row = report.rows[jersey - 1]
+  for player in 3..=8 {
+    row = report.row(player)
     expect row.within
-      == OnOff { on: game.truth([1, jersey], [2]), off: game.truth([1], [2, jersey]) }
-    expect row.overall == OnOff { on: game.truth([jersey], []), off: game.truth([], [jersey]) }
+      == OnOff { on: truth(games, [1, player], [2]), off: truth(games, [1], [2, player]) }
+    expect row.overall == OnOff { on: truth(games, [player], []), off: truth(games, [], [player]) }
   }
 }
 
 test "without them, nobody gets more than is true, and the rest is unknown" (events: List<Event>) {
-  game = play_out(events.first_items(60), lists_starters: false)
-  report = game.report(Choice {})
-  for jersey in 1..=8 {
-    found = report.rows[jersey - 1].overall
-    expect is_at_most(found.on, game.truth([jersey], []))
-    expect is_at_most(found.off, game.truth([], [jersey]))
-    expect plus(plus(found.on, found.off), report.set_aside) == game.truth([], [])
+  games = [simulated.game(events.first_items(60), Scorer { lists_starters: false }, each(Side.all))]
+  report = Report.new(season_of(games), Choice {})
+  for player in 1..=8 {
+    found = report.row(player).overall
+    expect is_at_most(found.on, truth(games, [player], []))
+    expect is_at_most(found.off, truth(games, [], [player]))
+    expect plus(plus(found.on, found.off), report.set_aside) == truth(games, [], [])
   }
 }
 
 fn is_at_most(part: Tally, whole: Tally) -> Bool {
   part.seconds <= whole.seconds and part.scored <= whole.scored and part.conceded <= whole.conceded
+}
+
+type Number = Int where 1 <= it <= 8
+
+test "any combination has its true lineups and best teammate" (seed: u64, picks: [(Number, Pick)]) {
+  games = simulated.games(seed, Scorer {})
+  whole = season_of(games)
+  chosen = Map.of_pairs(picks.first_items(4))
+  on = chosen.keys().filter(player => chosen[player] is :on).map(player => Int(player))
+  off = chosen.keys().filter(player => chosen[player] is :off).map(player => Int(player))
+  var choice = Choice {}
+  for player, pick in chosen { choice.set(fixtures.player(player), pick) }
+  report = Report.new(whole, choice)
+  expect report.matching == truth(games, on, off) and report.total == truth(games, [], [])
+
+  var sum = Tally {}
+  lineups = fives.within(whole, choice)
+  for five in lineups {
+    players = five.members.filter_map(member => member.name.trim_prefix("#").to_int())
+    expect players.size == 5 and five.tally == truth(games, players, [])
+    sum = plus(sum, five.tally)
+  }
+
+  expect sum == report.matching and lineups.map(five => -five.tally.seconds).is_sorted()
+
+  rivals = List
+    .filled_by(8, at => at + 1)
+    .filter(player => not on.has(player))
+    .map(player => truth(games, on + [player], off))
+    .filter(together => together.seconds > 0)
+  expect teammate.best(report.rows).map(at => merit(report.rows[at].within.on))
+    == rivals.map(merit).max()
+}
+
+fn merit(together: Tally) -> (Bool, Int, Int) {
+  (together.seconds >= 300, together.rate() else panic("he didn't play"), together.seconds)
+}
+
+test "with jerseys left out, each stretch is still a true one" (seed: u64, lists_starters: Bool) {
+  games = simulated.games(seed, Scorer { lists_starters, unnamed: each(10, 50) })
+  stints = season_of(games).stints
+  for at, game in games {
+    expect_true(stints.filter(stint => stint.game == at), game.spells)
+  }
+}
+
+test "a missing substitution sets aside its own period, once a line shows it" (seed: u64) {
+  games = simulated.games(seed, Scorer { missed: 10 })
+  for stint in season_of(games).stints {
+    if games[stint.game].contradicted.has(stint.period) {
+      expect stint.stretch.lineup is :conflict(_)
+    } else {
+      expect stint.stretch.lineup is :five(_)
+    }
+  }
+}
+
+test "the worst sheets still add up, and spoil no other period" (seed: u64, lists_starters: Bool) {
+  games = simulated.games(seed, Scorer { lists_starters, unnamed: 20, missed: 10 })
+  whole = season_of(games)
+  report = Report.new(whole, Choice {})
+  for row in report.rows {
+    expect plus(plus(row.overall.on, row.overall.off), report.set_aside) == truth(games, [], [])
+  }
+
+  for at, game in games {
+    expect_true(
+      whole.stints.filter(stint => stint.game == at and not game.incomplete.has(stint.period)),
+      game.spells.filter(spell => not game.incomplete.has(spell.period)),
+    )
+  }
+}
+
+// Each spell with time or points has to be one stint, which names nobody who wasn't there.
+fn expect_true(stints: [Stint], spells: [Spell]) {
+  played = spells.filter(spell => spell.tally != Tally {})
+  expect stints.size == played.size
+  for at, spell in played {
+    stint = stints[at]
+    expect stint.period == spell.period and stint.stretch.start == spell.start
+    expect stint.tally == spell.tally
+    expect match stint.stretch.lineup {
+      :five(known) => Set.of(spell.court.map(fixtures.player)) == known
+      :partial(known) => Set.of(spell.court.map(fixtures.player)).has_all(known)
+      :conflict(_) => false
+    }
+  }
 }
