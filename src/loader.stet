@@ -26,7 +26,8 @@ pub fn load(sources: [Path]) -> List<Sheet> {
 
 fn Loader.add_source(edit self, source: Path) {
   if io.stat(source)?.kind != :folder { return @add_file(source) }
-  names = io.list_names(source).filter(name => is_sheet_name(name))
+  names =
+    io.list_names(source).filter(name => is_sheet_name(name) and not is_folder("{source}/{name}"))
   if names.is_empty() {
     @problems.push("{source.display()}: there are no .txt sheets in this folder")
   }
@@ -39,6 +40,11 @@ fn Loader.add_source(edit self, source: Path) {
 // Names that begin with a dot are left by editors and by macOS.
 fn is_sheet_name(name: Str) -> Bool {
   name.lower_ascii().ends_with(".txt") and not name.starts_with(".")
+}
+
+// What can't be looked up is treated as a sheet, so that reading it reports why.
+fn is_folder(path: Path) -> Bool {
+  (io.stat(path)?.kind == :folder) catch _ { false }
 }
 
 fn Loader.add_file(edit self, path: Path) {

@@ -18,6 +18,14 @@ test "files and folders are loaded in order of date" {
   expect load(["season", "extra"]).map(game => game.date.day) == [2, 5, 9]
 }
 
+test "a subfolder is left alone, even if it's named like a sheet" {
+  Fs.write_file("season/a.txt", sheet_text("", day: 9))
+  Fs.write_file("season/old/b.txt", sheet_text("", day: 2))
+  Fs.write_file("season/old.txt/c.txt", sheet_text("", day: 3))
+  expect problems_in(["season"]).is_empty()
+  expect load(["season"]).map(game => game.date.day) == [9]
+}
+
 test "every sheet that can't be used is reported" {
   Fs.write_file("season/1.txt", sheet_text("period 1 10:00\n9:00 A9 two"))
   Fs.write_file("season/2.txt", "")
