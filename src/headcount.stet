@@ -25,7 +25,6 @@ pub fn Headcount.follow(edit self, clue: Clue) -> Bool {
 
   spec earlier = self
   for at in 0..@groups.size {
-    invariant @groups.size == earlier.groups.size
     invariant every before: Set<Player>, after: Set<Player> {
       if before.size == 5 and earlier.is_true_of(before) and leads_to(clue, before, after) {
         (every i in 0..at { holds(@groups[i], after) })
@@ -59,7 +58,6 @@ pub fn Headcount.five(self) -> Set<Player>? {
       is_within(group.players, court) and is_within(court, group.players)
     }
   } by {
-    overlap_limits(group.players, court)
     no_more_than(group.players, court)
   }
 
@@ -88,8 +86,6 @@ fn Group.follow(edit self, clue: Clue) -> Bool {
     if before.size == 5 and holds(old self, before) and leads_to(clue, before, after) {
       result and holds(self, after)
     }
-  } by {
-    overlap_stays(@players, before, after)
   }
 
   match clue {
@@ -178,10 +174,6 @@ proof fn overlap_limits(players: Set<Player>, court: Set<Player>) {
   claim if overlap(players, court) == players.size { is_within(players, court) }
 
   pigeonhole(players.keys().filter(player => court.has(player)), player => player, court.keys())
-}
-
-proof fn overlap_stays(players: Set<Player>, before: Set<Player>, after: Set<Player>) {
-  claim if is_within(before, after) { overlap(players, before) <= overlap(players, after) }
 }
 
 proof fn overlap_loses_one(players: Set<Player>, before: Set<Player>, after: Set<Player>) {

@@ -55,11 +55,7 @@ fn stints_in(game: Sheet, position: Size, side: Side) -> List<Stint> {
   claim every stint in result { stint.game == position and is_cut_from(stint, game, side) }
 
   var stints = List<Stint>()
-  for at, period in game.periods {
-    invariant every stint in stints { stint.game == position and is_cut_from(stint, game, side) }
-
-    stints.append(stints_of(period, side, position, at))
-  }
+  for at, period in game.periods { stints.append(stints_of(period, side, position, at)) }
 
   stints
 }
@@ -93,7 +89,6 @@ fn players_of(sheets: [Sheet], team: TeamId) -> List<Member> {
 
   var latest = Map<Player, Member>()
   for at, game in sheets {
-    invariant every player, member in latest { member.player == player }
     invariant every earlier in sheets[..at] {
       every member in roster_in(earlier, team) { latest.has(member.player) }
     }
@@ -101,7 +96,6 @@ fn players_of(sheets: [Sheet], team: TeamId) -> List<Member> {
     if game.side_of(team) is some(side) { update(edit latest, game.team(side).roster) }
   }
 
-  prove every player, _ in latest { sheet.is_listed(player, latest.values()) }
   sheet.in_jersey_order(latest.values())
 }
 

@@ -69,11 +69,6 @@ proof fn under_one_key(
   if choice.is_met_by(lineup) {
     own = listed(lineup, whole.players)
     prove tallies.has(own)
-    pigeonhole(
-      tallies.entry_list().filter(entry => are_on_court(entry.key, lineup)),
-      entry => entry.key,
-      [own],
-    )
   }
 }
 
@@ -107,7 +102,6 @@ proof fn no_room_for_another(own: Lineup, other: Lineup, roster: [Member], choic
     == is_under(listed(own, roster), other, roster, choice)
 
   if own is :five(these) and other is :five(those) and are_on_court(listed(own, roster), other) {
-    prove is_within(these, those)
     no_more_than(these, those)
     filter_same(roster, member => these.has(member.player), member => those.has(member.player))
   }
