@@ -47,7 +47,9 @@ pub fn cut(period: Period, side: Side) -> List<Stretch> {
   // no plays. A play is only credited to those who were there at its moment. For a free throw,
   // that's the moment of the foul.
   claim every stretch in result {
-    every each in stretch.credits { credit.credits(period.plays).has(each) }
+    every each in stretch.credits {
+      credit.credits(period.plays).has(each) and stretch.first <= each.moment <= stretch.last
+    }
   }
 
   claim every courts: List<Set<Player>> {
