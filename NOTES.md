@@ -28,7 +28,10 @@
 - An unnamed substitute is identified by his next action. After `A9 for A?`, each of the other four
   is unknown until he shows up again. Nobody is identified by elimination.
 - If a team's plays contradict each other, its whole period is set aside, since nothing says when
-  the missing substitution was made.
+  the missing substitution was made. They do if no choice of players for each `?` makes them all
+  true. A missing substitution that no line contradicts goes unnoticed.
+- Every substitution swaps one player for a different one, even `A? for A?`. A `?` may be someone who
+  isn't on the roster.
 - Only a team's own five has to be known. The opponents' lineup doesn't matter.
 - A team that plays short-handed has no five, so write `A? for A4` and that play is set aside.
 - Plays at the same time count in the order of their lines. A lineup with no time and no points

@@ -100,25 +100,46 @@ show five players for a stretch, or contradict each other, that play is set asid
 ## What's proved
 - A player's points on, off and unknown add up to the team's total from the sheets' plays. So do the
   points against and the time, and so do a combination, the other lineups and what's set aside.
-- A free throw counts at the other team's latest foul of its kind at that time. If a period's plays
-  are true, each play counts in a stretch whose players really were on the court at that moment.
-- If a period's plays could be true, nobody is put on the court who might not have been there, and
-  the period isn't called a conflict.
+- A stretch runs from one of its team's substitutions to the next, or to either end of the period.
+  Each second of a period is in just one stretch.
+- A play counts in the stretch where it happened. A free throw counts in that of the other team's
+  latest foul of its kind at that time.
+- If a period's plays are true, a stretch's players were on the court for each of its seconds and
+  plays, even if it has no plays, and the period isn't called a conflict. "True" includes that no
+  substitution is missing, though any may have a `?`.
 - A stretch matches a combination just when it has five known players, with everyone chosen as on
-  and nobody chosen as off. The combination's numbers are the sums of the stretches that match.
-- Given the players' rows, a teammate is suggested whenever an unchosen one has time with the
-  combination, and no other ranks higher by the rule in NOTES.md.
+  and nobody chosen as off. The combination's numbers are the sums of the stretches that match, and
+  those are the ones that it opens into.
+- Everyone in a five has a row. His "on" is the sum of the stretches that have him and fit the rest
+  of the combination, and his "off" of those that fit without him. The rows are never left over from
+  another team or combination.
+- A teammate is suggested just when an unchosen one has time with the combination. Going by the
+  stretches, he has such time, and no other ranks higher on minutes and rate by the rule in NOTES.md.
+  A rate is the margin per 40 minutes to the nearest tenth.
+- The lineups in a combination add up to it. Each of its stretches is under just one lineup, and a
+  lineup's numbers are the sums of just the stretches that it opens into.
+- No two loaded sheets have the same date, game number and teams. In each, the clock counts down and
+  every named player is on his team's roster, which the proofs about seconds and lineups rely on.
+
+The proofs start from the plays as they were read, and stop at the numbers that the pages are given.
+They don't rule out a crash, or a program that refuses every sheet or sets every stretch aside.
 
 ## What's only tested
-- That the starters who can be inferred are found, and that conflicts are noticed. Both are compared
-  with a search of every possible lineup, for sheets that name everyone in a substitution.
-- Each player's row, which is compared with simulated games whose true lineups are known.
-- Reading sheets, what each play is worth, refusing a repeated game, the rate per 40 minutes, the
-  list of lineups and all that's drawn.
+- That every contradiction is noticed, at the right line. It's compared with a search of every
+  possible lineup, with and without `?` in the substitutions.
+- That the players who can be inferred are found. It's compared with such a search for sheets that
+  name everyone in a substitution, and has examples for those that don't.
+- Everything from a sheet's text to the numbers, on simulated seasons whose true lineups are known.
+  They have `?`, technicals, missing substitutions, changing jerseys and the team on either side.
+- That a sheet is read as it's written, that none is skipped, and what each play is worth.
+- The order of the lists, the tie that goes to the lower jersey, the keys and all that's drawn.
 - The built program, on the samples and on a season of 2,000 games.
 
+That each free throw has a foul is checked as a sheet is read, and again as its period is cut up.
+
 ## Where the code is
-In src/, `loader` and `reader` turn files into a `sheet`. `court` infers the lineups, `credit` ties
-free throws to fouls, `stretch` cuts up a period and `season` gathers a team's stretches. `choice`,
-`report`, `teammate` and `fives` work out the numbers. `app` holds what's open, and `view` and the
-`_page` files draw it.
+In src/, `loader` and `reader` turn files into a `sheet`. `court` infers the lineups from each play's
+`evidence`, unless `conflict` finds by a `headcount` that no five fit. `credit` ties free throws to
+fouls, `stretch` cuts up a period and `season` gathers a team's stretches. `choice`, `report`,
+`teammate` and `fives` work out the numbers. `app` holds what's open, and `view` and the `_page`
+files draw it.
