@@ -33,18 +33,25 @@ pub fn reconstruct(plays: [Play], side: Side) -> List<Lineup> {
   }
 
   clues = plays.map(play => clue_in(play, side))
-  if not conflict.exists(clues) {
-    return known_players(clues).map(players => lineup_of(players))
-  }
-
+  if not conflict.exists(clues) { return lineups_of(known_players(clues)) }
   List.filled(plays.size + 1, Lineup.conflict(plays[conflict.first(clues)].line))
 }
 
-fn lineup_of(players: Set<Player>) -> Lineup {
+// This moves each set into its lineup, where `map` would copy it.
+fn lineups_of(take known: List<Set<Player>>) -> List<Lineup> {
+  claim result.size == (old known).size
+  claim every at, lineup in result { identical(lineup, lineup_of((old known)[at])) }
+
+  var lineups = List<Lineup>()
+  for players in take known { lineups.push(lineup_of(players)) }
+  lineups
+}
+
+fn lineup_of(take players: Set<Player>) -> Lineup {
   claim every court: Set<Player> {
-    if court.size == 5 and is_within(players, court) { is_true_of(result, court) }
+    if court.size == 5 and is_within(old players, court) { is_true_of(result, court) }
   } by {
-    no_more_than(players, court)
+    no_more_than(old players, court)
   }
 
   if players.size == 5 { :five(players) } else { :partial(players) }
