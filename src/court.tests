@@ -40,6 +40,17 @@ test "when nobody wrote who left, the others have to show up again" {
   expect lineups(starters + "7:00 A6 for A?, 6:00 A1 two") == ["12345", "16?"]
 }
 
+test "starters are inferred from what they do after an unnamed substitute is identified" {
+  // A6 had gone out, so he's the one who came in at 8:00, and the other three were there all along.
+  expect lineups(
+    "9:00 A7 for A6, 8:00 A? for A5, 7:00 A6 two, 6:00 A1 two, 5:00 A2 two, 4:00 A3 two"
+  ) == ["12356", "12357", "12367"]
+}
+
+test "a player who comes back in was the one who left, so the others stayed" {
+  expect lineups(starters + "8:00 A6 for A?, 5:00 A1 for A6") == ["12345", "23456", "12345"]
+}
+
 test "a conflict names the first line that can't be true" {
   line = each("5:00 A6 two", "5:00 A1 for A2", "5:00 A7 for A6")
   expect lineups(starters + "6:00 A1 two, {line}, 4:00 A8 two") == ["conflict at 23"]
