@@ -1,8 +1,9 @@
-// Compares conflicts with a search of every lineup, on periods that leave players unnamed.
+// Compares conflicts, and the players found when there's none, with a search of every lineup, on
+// periods that leave players unnamed.
 import random
 import ./court
 import ./fixtures
-import ./sheet { Action, Play }
+import ./sheet { Action, Play, Player }
 
 type Jersey = Int where 1 <= it <= 7
 type Step = acts(Jersey) | replaces(came: Jersey?, went: Jersey?)
@@ -54,6 +55,10 @@ fn as_play(line: Int, step: Step) -> Play {
 // period has its own odds, in tenths.
 data Scorer { baskets: Int, names_who_came: Int, names_who_went: Int }
 
+fn draw_scorer(edit rng: random.Rng) -> Scorer {
+  Scorer { baskets: 4 + rng.below(6), names_who_came: rng.below(11), names_who_went: rng.below(11) }
+}
+
 fn Scorer.draw(self, edit rng: random.Rng) -> Step {
   first = Jersey(1 + rng.below(7))
   if rng.below(10) < @baskets { return :acts(first) }
@@ -67,12 +72,7 @@ fn Scorer.draw(self, edit rng: random.Rng) -> Step {
 test "a period is a conflict from just the line at which no lineup is left" (seed: u64) {
   var rng = random.new(seed)
   for _ in 0..3 {
-    scorer = Scorer {
-      baskets: 4 + rng.below(6),
-      names_who_came: rng.below(11),
-      names_who_went: rng.below(11),
-    }
-
+    scorer = draw_scorer(edit rng)
     var plays = List<Play>(), possible = every_lineup()
     for line in 0..60 {
       step = scorer.draw(edit rng)
@@ -86,6 +86,59 @@ test "a period is a conflict from just the line at which no lineup is left" (see
         expect found.all(lineup => lineup is not :conflict(_))
         possible = left
       }
+    }
+  }
+}
+
+// Returns a period that could be true.
+fn draw_period(edit rng: random.Rng) -> List<Step> {
+  scorer = draw_scorer(edit rng)
+  var steps = List<Step>(), possible = every_lineup()
+  for _ in 0..rng.below(60) {
+    step = scorer.draw(edit rng)
+    left = lineups_after(step, possible)
+    if left.is_empty() { continue }
+    steps.push(step)
+    possible = left
+  }
+
+  steps
+}
+
+// Returns the lineups that are possible at each moment, given the steps before it. As NOTES.md
+// says, nobody is inferred from "A? for A?" having to change the five, so here it may leave them.
+fn lineups_along(steps: [Step]) -> List<Set<u8>> {
+  var along: List<Set<u8>> = [every_lineup()]
+  for at, step in steps {
+    var after = lineups_after(step, along[at])
+    if step is :replaces(none, none) { after.add_all(along[at]) }
+    along.push(after)
+  }
+
+  along
+}
+
+fn backward(step: Step) -> Step {
+  if step is :replaces(came, went) { :replaces(went, came) } else { step }
+}
+
+test "it finds just the players who are in every lineup that's left" (seed: u64) {
+  var rng = random.new(seed)
+  for _ in 0..5 {
+    steps = draw_period(edit rng)
+    by_earlier = lineups_along(steps)
+    by_later = lineups_along(steps.reversed().map(backward)).reversed()
+    plays = List.filled_by(steps.size, at => as_play(at, steps[at]))
+    for at, found in court.reconstruct(plays, :a) {
+      possible = by_earlier[at].intersection(by_later[at])
+      var certain = Set<Player>()
+      for jersey in 1..=7 {
+        if possible.all(lineup => (lineup & bit(jersey)) != 0) {
+          certain.add(fixtures.player(jersey))
+        }
+      }
+
+      expect found == if certain.size == 5 { :five(certain) } else { :partial(certain) }
     }
   }
 }
