@@ -25,8 +25,10 @@
   roster doesn't put anyone on the court.
 - A basket, a personal foul, a free throw or a substitution shows that a player was on the court. A
   technical foul doesn't, since the bench can get one.
-- An unnamed substitute is identified by his next action. After `A9 for A?`, each of the other four
-  is unknown until he shows up again. Nobody is identified by elimination.
+- Around a substitution with a `?`, a player is known to be on the court if the period's lines can't
+  all be true without him there. So after `A9 for A?`, a later `A4 for A9` shows that A4 was the one
+  who left, and that the others stayed. Nobody is inferred from being the only one left on the
+  roster, or from `A? for A?` having to change the five.
 - If a team's plays contradict each other, its whole period is set aside, since nothing says when
   the missing substitution was made. They do if no choice of players for each `?` makes them all
   true. A missing substitution that no line contradicts goes unnoticed.

@@ -127,8 +127,7 @@ They don't rule out a crash, or a program that refuses every sheet or sets every
 ## What's only tested
 - That every contradiction is noticed, at the right line. It's compared with a search of every
   possible lineup, with and without `?` in the substitutions.
-- That the players who can be inferred are found. It's compared with such a search for sheets that
-  name everyone in a substitution, and has examples for those that don't.
+- That the players who can be inferred are found. It's compared with such a search too.
 - Everything from a sheet's text to the numbers, on simulated seasons whose true lineups are known.
   They have `?`, technicals, missing substitutions, changing jerseys and the team on either side.
 - That a sheet is read as it's written, that none is skipped, and what each play is worth.
@@ -139,7 +138,7 @@ That each free throw has a foul is checked as a sheet is read, and again as its 
 
 ## Where the code is
 In src/, `loader` and `reader` turn files into a `sheet`. `court` infers the lineups from each play's
-`evidence`, unless `conflict` finds by a `headcount` that no five fit. `credit` ties free throws to
+`evidence` and a `headcount`, unless `conflict` finds that no five fit. `credit` ties free throws to
 fouls, `stretch` cuts up a period and `season` gathers a team's stretches. `choice`, `report`,
 `teammate` and `fives` work out the numbers. `app` holds what's open, and `view` and the `_page`
 files draw it.

@@ -4,6 +4,7 @@
 // Each period stands alone, because scorers don't write down the changes that are made in a break.
 import ./conflict
 import ./evidence { Clue, agrees, all_agree, is_within, leads_to, no_more_than }
+import ./headcount { Headcount }
 import ./sheet { Member, Play, Player, Side }
 
 pub type Five = Set<Player> where it.size == 5
@@ -66,28 +67,53 @@ fn known_players(clues: [Clue]) -> List<Set<Player>> {
 
   claim only_from(clues, result)
 
-  var known = List.filled(clues.size + 1, Set<Player>())
-  for at, clue in clues {
+  // Running the period backward finds the starters from what they did later.
+  var known = known_to_stay(clues)
+  backward = evidence.backward(clues)
+  from_later = known_to_stay(backward)
+  prove every courts: List<Set<Player>> {
+    if all_agree(clues, courts) { all_within(from_later, courts.reversed()) }
+  } by {
+    prove all_agree(backward, courts.reversed())
+  }
+
+  for at in 0..clues.size + 1 {
     invariant only_from(clues, known)
     invariant every courts: List<Set<Player>> {
       if all_agree(clues, courts) { all_within(known, courts) }
     }
 
-    known[at + 1] = carry(known[at], clue)
+    known[at].add_all(from_later[clues.size - at])
   }
 
-  // Running the period backward finds the starters from what they did later.
-  var from_later = Set<Player>()
-  for at, clue in reverse clues {
-    invariant only_from(clues, known) and are_named_by(clues, from_later)
+  known
+}
+
+// Returns the players at each moment who have shown up by then, and can't have left since.
+fn known_to_stay(clues: [Clue]) -> List<Set<Player>> {
+  claim result.size == clues.size + 1
+  claim every courts: List<Set<Player>> {
+    if all_agree(clues, courts) { all_within(result, courts) }
+  }
+
+  claim only_from(clues, result)
+
+  var known = List.filled(clues.size + 1, Set<Player>())
+  var count = Headcount.new(), in_doubt = Set<Player>()
+  for at, clue in clues {
+    invariant only_from(clues, known) and are_named_by(clues, in_doubt)
     invariant every courts: List<Set<Player>> {
-      if all_agree(clues, courts) {
-        all_within(known, courts) and is_within(from_later, courts[at])
-      }
+      if all_agree(clues, courts) { all_within(known, courts) and count.is_true_of(courts[at]) }
     }
 
-    from_later = carry(from_later, clue.reversed())
-    known[at].add_all(from_later)
+    _ = count.follow(clue)
+    known[at + 1] = carry(known[at], clue)
+
+    // Anyone may be the unnamed player who left, unless the rest of the period rules that out.
+    if clue is :swap(_, none) {
+      in_doubt.add_all(known[at])
+      known[at + 1].add_all(in_doubt.filter(player => count.needs(player, clues, at + 1)))
+    }
   }
 
   known

@@ -7,6 +7,9 @@ pub fn Clue.reversed(self) -> Clue {
   if self is :swap(joins, leaves) { :swap(leaves, joins) } else { self }
 }
 
+// Returns the clues of the same period, played from its end to its start.
+pub fn backward(clues: [Clue]) -> List<Clue> { clues.reversed().map(clue => clue.reversed()) }
+
 pub spec fn Clue.is_from(self, roster: [Member]) -> Bool {
   match self {
     :nothing => true

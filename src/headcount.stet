@@ -1,6 +1,6 @@
 // Follows a period's clues, and counts how many players have to be on the court. Names alone can't
 // do that: after "A6 for A?" none of the starters is certain to be there, but four of them are.
-import ./evidence { Clue, is_swap, is_within, leads_to, no_more_than }
+import ./evidence { Clue, all_agree, is_swap, is_within, leads_to, no_more_than }
 import ./sheet { Player }
 
 // The players who have shown up since some moment. At least `on_court` of them are still there.
@@ -62,6 +62,35 @@ pub fn Headcount.five(self) -> Set<Player>? {
   }
 
   group.players
+}
+
+// Whether a player has to be on the court now, because with him on the bench the clues from `next`
+// on couldn't be true. The count has followed those before `next`.
+pub fn Headcount.needs(self, player: Player, clues: [Clue], next: Size) -> Bool {
+  require next <= clues.size
+  claim every courts: List<Set<Player>> {
+    if result and all_agree(clues, courts) and @is_true_of(courts[next]) {
+      courts[next].has(player)
+    }
+  }
+
+  var usual = copy self, without_him = copy self
+  for edit group in without_him.groups { group.rule_out(player) }
+  if not without_him.groups.all(group => group.is_possible()) { return true }
+  for at in next..clues.size {
+    invariant every courts: List<Set<Player>> {
+      if all_agree(clues, courts) and @is_true_of(courts[next]) and not courts[next].has(player) {
+        without_him.is_true_of(courts[at])
+      }
+    }
+
+    // Once it makes no difference, it never will, and stopping keeps a long period quick.
+    if without_him == usual { return false }
+    _ = usual.follow(clues[at])
+    if not without_him.follow(clues[at]) { return true }
+  }
+
+  false
 }
 
 // An older group has all of a newer one's players, so it only matters if it has more on the court.

@@ -1,5 +1,5 @@
-// Runs the built program on far more than a league plays: 2,000 games for one team, and then two
-// periods of 10,000 plays. The second names no substitute, and its last line is a conflict.
+// Runs the built program on far more than a league plays: 2,000 games for one team, and then three
+// periods of 10,000 plays. The last two name no substitute, and the second ends with a conflict.
 import io
 import time { Date }
 import ./driver
@@ -19,11 +19,12 @@ fn main() {
   unnamed = "5:00 A? for A?\n5:00 A9 foul\n5:00 A? for A?\n5:00 A11 foul\n"
   five_more = [0, 4, 5, 7, 9].map(jersey => "1:00 A{jersey} foul\n").join("")
   long = heading + plays.repeat(2500) + "period 2 10:00\n" + unnamed.repeat(2500) + five_more
-  io.save("season/long.txt", long.replace("2026-11-07", "1969-12-31"))
+  third = "period 3 10:00\n" + unnamed.repeat(2500)
+  io.save("season/long.txt", long.replace("2026-11-07", "1969-12-31") + third)
 
   driver.play([
     ("", "Sampaloc Suns 2001"),
-    ("\r", "Whole season 80020:00 {2000 * 74 + 2500} {2000 * 55}"),
+    ("\r", "Whole season 80030:00 {2000 * 74 + 2500} {2000 * 55}"),
     ("a", "conflict, line {long.lines().size}"),
     ("\x1b", "Whole season"),
     ("o", "On: Nilo Peña"),
