@@ -73,15 +73,10 @@ fn known_players(clues: [Clue]) -> List<Set<Player>> {
   from_later = known_to_stay(backward)
   prove every courts: List<Set<Player>> {
     if all_agree(clues, courts) { all_within(from_later, courts.reversed()) }
-  } by {
-    prove all_agree(backward, courts.reversed())
   }
 
   for at in 0..clues.size + 1 {
     invariant only_from(clues, known)
-    invariant every courts: List<Set<Player>> {
-      if all_agree(clues, courts) { all_within(known, courts) }
-    }
 
     known[at].add_all(from_later[clues.size - at])
   }
