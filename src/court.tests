@@ -77,8 +77,8 @@ test "a substitution changes the five, and a second can change it back" {
   expect lineups(starters + "8:00 A? for A?, 7:00 A? for A?," + all_five) == ["12345", "?", "12345"]
 }
 
-// The model tries every five out of ten players. Plays only name the first seven, so the others
-// stand for players that the sheet never shows.
+// The model tries every five out of twelve players. Plays only name the first seven, so the others
+// stand for players that the sheet never shows, and there are enough of them to fill the court.
 type Jersey = Int where 1 <= it <= 7
 type Step = acts(Jersey) | replaces(Jersey, Jersey)
 
@@ -104,7 +104,7 @@ fn play_out(start: u16, steps: [Step]) -> List<u16>? {
 
 fn histories(steps: [Step]) -> List<List<u16>> {
   List
-    .filled_by(1024, bits => u16(bits))
+    .filled_by(4096, bits => u16(bits))
     .filter(start => start.count_ones() == 5)
     .filter_map(start => play_out(start, steps))
 }
@@ -119,6 +119,15 @@ fn as_play(line: Int, step: Step) -> Play {
 }
 
 test "it finds just the players who are there in every history that fits" (drawn: List<Step>) {
+  expect_same_as_model(drawn)
+}
+
+test "six players can take turns beside four that the sheet never shows" {
+  turns: List<(Jersey, Jersey)> = [(3, 6), (4, 3), (7, 4), (5, 7), (1, 5), (2, 1)]
+  expect_same_as_model(turns.map(((came, went)) => Step.replaces(came, went)))
+}
+
+fn expect_same_as_model(drawn: [Step]) {
   // Most random steps are impossible, so each is checked as a conflict and then left out.
   var steps = List<Step>(), plays = List<Play>()
   for step in drawn.first_items(25) {
