@@ -77,6 +77,12 @@ test "each kind of play is read" {
   expect plays[6].player is none and game.points(:a) == 3 and game.points(:b) == 4
 }
 
+test "a comment or a name ends with its line, even if that isn't a line feed" {
+  end = each("\r", "\u{2028}")
+  expect read(first_period + "# Timeout{end}9:00 A4 three\n").points(:a) == 3
+  expect read(heading + "B5 Lito{end}period 1 10:00{end}9:00 A4 three\n").points(:a) == 3
+}
+
 test "the clock starts again in each period" {
   game = read(first_period + "0:01 A4 two\nperiod 2 5:00\n5:00 B4 three\nfinal 2 - 3")
   expect game.periods.map(period => period.length) == [600, 300]
