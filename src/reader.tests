@@ -1,3 +1,5 @@
+import random
+
 const heading = "date 2026-11-07\nteam A Suns\nA4 Jun\nA5 Migs\nteam B Tides\nB4 Boy\nB9\n"
 
 // Returns the mistake that's found in this text, after its line number if it has one.
@@ -81,6 +83,22 @@ test "a comment or a name ends with its line, even if that isn't a line feed" {
   end = each("\r", "\u{2028}")
   expect read(first_period + "# Timeout{end}9:00 A4 three\n").points(:a) == 3
   expect read(heading + "B5 Lito{end}period 1 10:00{end}9:00 A4 three\n").points(:a) == 3
+}
+
+// These are the mandatory breaks in Unicode's rules for lines.
+const endings = ["\n", "\r\n", "\r", "\u{b}", "\u{c}", "\u{85}", "\u{2028}", "\u{2029}"]
+const opener: [u8] = embed "../samples/2026-11-07.txt"
+
+test "a sheet and its line numbers are the same however each line ends" (seed: u64) {
+  var rng = random.new(seed), plain = "", mixed = ""
+  for line in opener.utf8_lossy().lines() {
+    // A blank line is written as a comment, since CR and then LF would be one ending.
+    written = if line.is_empty() { "# A comment" } else { line }
+    plain.add("{written}\n")
+    mixed.add(written + endings[rng.below(endings.size)])
+  }
+
+  expect read(mixed) == read(plain)
 }
 
 test "the clock starts again in each period" {
