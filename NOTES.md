@@ -44,5 +44,6 @@
 - Teammates are ranked by the rate as it's shown, to a tenth. A tie goes to more time together, and
   then to the lower jersey.
 - Two sheets are the same game if they have the same date, game number and teams.
+- A line ends at any of Unicode's line breaks, such as a carriage return on its own.
 - Only the first mistake in each sheet is reported. In a folder, hidden files and subfolders are
   left alone.

@@ -28,11 +28,14 @@ type Draft {
 
 const byte_order_mark = "\u{feff}"
 
+// Editors may show any of these as a new line. CR LF comes first, so that it counts as one.
+const line_endings = ["\r\n", "\r", "\u{b}", "\u{c}", "\u{85}", "\u{2028}", "\u{2029}"]
+
 pub fn read(text: Str) -> Sheet {
   claim if succeeds { result.is_well_formed() }
 
   var draft = Draft {}
-  for index, line in text.trim_prefix(byte_order_mark).lines() {
+  for index, line in with_line_feeds(text.trim_prefix(byte_order_mark)).lines() {
     words = unicode.words(line)
     if words.is_empty() or words[0].starts_with("#") { continue }
     draft.read_line(index + 1, words) catch e {
@@ -41,6 +44,12 @@ pub fn read(text: Str) -> Sheet {
   }
 
   draft.finish() catch e { fail Mistake { line: none, message: e.message } }
+}
+
+fn with_line_feeds(text: Str) -> Text {
+  var uniform: Text = text
+  for ending in line_endings { uniform = uniform.replace(ending, "\n") }
+  uniform
 }
 
 fn bad(message: Str) -> BadLine { BadLine { message } }
