@@ -113,6 +113,16 @@ test "the best teammate is named, and b adds him" {
     .has("Best to add: Jun Reyes, +30.0 per 40 over 4:00 (a small sample)")
 }
 
+test "a tie goes to the lower jersey, even one that begins with a zero" {
+  roster = "A5 Migs\nA00 Nilo\nA07 Paolo\nA8 Rey\nA10 Jun\n"
+  plays = "period 1 10:00\nstarters A5 A00 A07 A8 A10"
+  var app = App.new([reader.read("date 2026-11-07\nteam A Suns\nteam B Tides\n" + roster + plays)])
+  var session = ui.Session.new((80, 24))
+  session.send_keys("\r")
+  expect render(edit session, edit app).contains("Best to add: Nilo")
+  expect app.report.rows.map(row => row.member.jersey) == ["00", "5", "07", "8", "10"]
+}
+
 test "it says why there's nobody to add" {
   lines = screen_after(["\rbbbbbb"])
   expect lines[1] == "On: Jun Reyes, Migs Santos, Paolo Cruz, Nilo Peña, Totoy Lim"
