@@ -42,7 +42,7 @@
 - Names match whatever their case. A player with no name is known by his jersey, as "#3". The
   stretches show the jerseys worn that day, and the other pages each player's latest.
 - Teammates are ranked by the rate as it's shown, to a tenth. A tie goes to more time together, and
-  then to the lower jersey.
+  then to the lower jersey. Jerseys go by their number, so 0 and then 00 come before 1.
 - Two sheets are the same game if they have the same date, game number and teams.
 - A line ends at any of Unicode's line breaks, such as a carriage return on its own.
 - Only the first mistake in each sheet is reported. In a folder, hidden files and subfolders are

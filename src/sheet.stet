@@ -29,7 +29,11 @@ pub spec fn is_listed(player: Player, roster: [Member]) -> Bool {
 pub fn in_jersey_order(members: [Member]) -> List<Member> {
   claim every player: Player { is_listed(player, result) == is_listed(player, members) }
 
-  members.sorted_by(member => (member.jersey.size, member.jersey[..]))
+  // The digits are compared as text, since a jersey may have more than an Int holds.
+  members.sorted_by(member => {
+    digits = member.jersey[member.jersey.skip(0, "0")..]
+    (digits.size, digits, member.jersey.size)
+  })
 }
 
 pub data Team { id: TeamId, name: Text, roster: List<Member> = [] }
