@@ -49,6 +49,12 @@ test "a game isn't counted twice, even from the other team's copy" {
   expect problem.starts_with("theirs.txt: this is the same game as ours.txt.")
 }
 
+test "a sheet that's named in two ways isn't taken for a second game" {
+  Fs.write_file("season/a.txt", sheet_text(""))
+  expect problems_in([each("season", "season/", "./season"), "season/a.txt"])
+    == ["season/a.txt: this sheet is named twice"]
+}
+
 test "a team can play more than once in a day" {
   Fs.write_file("day/1.txt", "date 2026-11-07 game 2\nteam A Suns\nteam B Tides")
   Fs.write_file("day/2.txt", "date 2026-11-07\nteam A Suns\nteam B Tides")
