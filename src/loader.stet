@@ -6,8 +6,8 @@ import ./sheet { Sheet }
 // Each problem is a line for the coach to read.
 pub data Problems { lines: List<Text> }
 
-// `files` has the name of the file that each sheet came from.
-type Loader { sheets: List<Sheet> = [], files: List<Text> = [], problems: List<Text> = [] }
+// `files` has the file that each sheet came from.
+type Loader { sheets: List<Sheet> = [], files: List<Path> = [], problems: List<Text> = [] }
   claim are_usable(@sheets)
 
 // Returns the sheets in order of date. It fails if any can't be used, since a season with a game
@@ -49,7 +49,6 @@ fn is_folder(path: Path) -> Bool {
 
 fn Loader.add_file(edit self, path: Path) {
   file = path.display()
-  if @files.has(file) { return @problems.push("{file}: this sheet is named twice") }
   text = io.read_text(path)
   game = reader.read(text) catch mistake {
     place = if mistake.line is some(line) { "{file}:{line}" } else { file }
@@ -57,12 +56,16 @@ fn Loader.add_file(edit self, path: Path) {
   }
 
   if @sheets.find_where(earlier => earlier.is_same_game(game)) is some(at) {
+    if io.is_same_file(@files[at], path) {
+      return @problems.push("{file}: this sheet is named twice")
+    }
+
     advice = "If they played twice that day, add \"game 2\" after the date."
-    return @problems.push("{file}: this is the same game as {@files[at]}. {advice}")
+    return @problems.push("{file}: this is the same game as {@files[at].display()}. {advice}")
   }
 
   @sheets.push(game)
-  @files.push(file)
+  @files.push(path)
 }
 
 spec fn are_usable(sheets: [Sheet]) -> Bool {
