@@ -131,6 +131,7 @@ They don't rule out a crash, or a program that refuses every sheet or sets every
 - Everything from a sheet's text to the numbers, on simulated seasons whose true lineups are known.
   They have `?`, technicals, missing substitutions, changing jerseys and the team on either side.
 - That a sheet is read as it's written, that none is skipped, and what each play is worth.
+- That a stretch lists its plays that score nothing, such as fouls.
 - The order of the lists, the tie that goes to the lower jersey, the keys and all that's drawn.
 - The built program, on the samples and on a season of 2,000 games.
 
