@@ -11,18 +11,18 @@
 - **Should every sheet have to end with `final`?** Here it's optional, so a sheet that's cut short
   loads without a word, and its last five get the rest of that period with no points. Requiring it
   would catch that, but refuse a game that's still being typed up.
-- **Should a sheet be trusted when no line contradicts it?** Here it is. If a substitution is missing
-  and nothing gives that away, the wrong five get the play, and more so when a `?` is worked out from
-  the other lines. A fifth foul with no substitution isn't taken as a sign, since the league's limit
-  isn't known.
+- **Should a sheet be trusted when no line contradicts it?** Here it is. If a substitution is
+  missing and nothing gives that away, the wrong five get the play, and more so when a `?` is worked
+  out from the other lines. A fifth foul with no substitution isn't taken as a sign, since the
+  league's limit isn't known.
 - **Whose free throws are they after two fouls at the same time, with a substitution between?** Here
   each goes to the latest foul above it, so write the first foul's free throws before the second
   foul. The other ways are to set them aside, or to have the sheet name the foul.
 - **Should the program warn of names that look like one player's?** Here it doesn't. "Jun Reyes",
-  "Jun Reyes # captain" and a nameless "#4" are three players, each off for the others' games, and two
-  nameless players who wore one jersey are one.
-- **Are five named starters and an `A?` a mistake?** Here they aren't, since a second `starters` line
-  may fill in the first one's `?`. Six named starters set the period aside.
+  "Jun Reyes # captain" and a nameless "#4" are three players, each off for the others' games, and
+  two nameless players who wore one jersey are one.
+- **Are five named starters and an `A?` a mistake?** Here they aren't, since a second `starters`
+  line may fill in the first one's `?`. Six named starters set the period aside.
 
 ## Rules that must always hold
 1. A player's points on, off and unknown add up exactly to my team's total on the sheets. So do the

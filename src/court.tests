@@ -36,7 +36,7 @@ test "an unnamed substitute is identified by what he does next" {
   expect lineups(starters + "7:00 A? for A5, 1:00 A7 foul") == ["12345", "12347"]
 }
 
-test "when nobody wrote who left, the others have to show up again" {
+test "when nobody wrote who left, the others are unknown until a line shows they stayed" {
   expect lineups(starters + "7:00 A6 for A?, 6:00 A1 two") == ["12345", "16?"]
 }
 
