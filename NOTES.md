@@ -1,28 +1,12 @@
 # Notes
 
 ## Open questions
-- **What does a score sheet look like?** The spec gives no format, so each game is a plain text file
-  that follows the paper sheet line by line. README.md describes it.
-- **What makes a teammate "best"?** Here it's the best margin per 40 minutes alongside the chosen
-  players. Anyone with five minutes of that ranks ahead of anyone with less, so that one lucky
-  basket doesn't win.
-- **Is a player "on" in a stretch where he's known but a teammate isn't?** Here he isn't. A stretch
-  that's set aside is unknown for everyone, so every combination is judged on the same play.
 - **Should every sheet have to end with `final`?** Here it's optional, so a sheet that's cut short
   loads without a word, and its last five get the rest of that period with no points. Requiring it
   would catch that, but refuse a game that's still being typed up.
-- **Should a sheet be trusted when no line contradicts it?** Here it is. If a substitution is
-  missing and nothing gives that away, the wrong five get the play, and more so when a `?` is worked
-  out from the other lines. A fifth foul with no substitution isn't taken as a sign, since the
-  league's limit isn't known.
-- **Whose free throws are they after two fouls at the same time, with a substitution between?** Here
-  each goes to the latest foul above it, so write the first foul's free throws before the second
-  foul. The other ways are to set them aside, or to have the sheet name the foul.
 - **Should the program warn of names that look like one player's?** Here it doesn't. "Jun Reyes",
   "Jun Reyes # captain" and a nameless "#4" are three players, each off for the others' games, and
   two nameless players who wore one jersey are one.
-- **Are five named starters and an `A?` a mistake?** Here they aren't, since a second `starters`
-  line may fill in the first one's `?`. Six named starters set the period aside.
 
 ## Rules that must always hold
 1. A player's points on, off and unknown add up exactly to my team's total on the sheets. So do the
@@ -36,8 +20,11 @@
 7. No game is counted twice, and no sheet or line is skipped because it couldn't be read.
 
 ## Other rules
+- Each game is a plain text file that follows the paper sheet line by line, as README.md describes.
 - Each period's starters are inferred afresh. Nobody is carried over a break, and being on the
   roster doesn't put anyone on the court.
+- Five named starters and an `A?` are accepted, since a second `starters` line may fill in the first
+  one's `?`. Six named starters set the period aside.
 - A basket, a personal foul, a free throw or a substitution shows that a player was on the court. A
   technical foul doesn't, since the bench can get one.
 - Around a substitution with a `?`, a player is known to be on the court if the period's lines can't
@@ -46,7 +33,11 @@
   roster, or from `A? for A?` having to change the five.
 - If a team's plays contradict each other, its whole period is set aside, since nothing says when
   the missing substitution was made. They do if no choice of players for each `?` makes them all
-  true. A missing substitution that no line contradicts goes unnoticed.
+  true.
+- A sheet is trusted when no line contradicts it, even after a fifth foul.
+- After two fouls at one time, a free throw goes to the latest foul above it.
+- A stretch that's set aside is unknown for everyone, even for a player who's known to be in it, so
+  every combination is judged on the same play.
 - Every substitution swaps one player for a different one, even `A? for A?`. A `?` may be someone who
   isn't on the roster.
 - Only a team's own five has to be known. The opponents' lineup doesn't matter.
@@ -56,6 +47,8 @@
 - A player who missed a game is off for it.
 - Names match whatever their case. A player with no name is known by his jersey, as "#3". The
   stretches show the jerseys worn that day, and the other pages each player's latest.
+- The best teammate has the best margin per 40 minutes alongside the chosen players. Anyone with
+  five minutes of that ranks ahead of anyone with less, so that one lucky basket doesn't win.
 - Teammates are ranked by the rate as it's shown, to a tenth. A tie goes to more time together, and
   then to the lower jersey. Jerseys go by their number, so 0 and then 00 come before 1.
 - Two sheets are the same game if they have the same date, game number and teams.

@@ -97,6 +97,15 @@ Here Cruz, Lim and Garcia are inferred to have started, and the free throw count
 If a sheet can't be read, the program names its file and line, and doesn't start. If its plays don't
 show five players for a stretch, or contradict each other, that play is set aside as unknown.
 
+### What a scorer has to watch for
+- Write every substitution. A sheet is trusted when no line contradicts it, even after a fifth foul.
+  If a substitution is missing and nothing gives that away, the wrong five get the play with no
+  warning, and a `?` may be worked out wrongly too.
+- After two fouls at one time, a free throw goes to the latest foul above it: the other team's
+  latest `foul` for an `ft`, or its latest `technical` for a `technical ft`. So if a substitution
+  comes between the fouls, write the first foul's free throws before the second foul, or the wrong
+  five get them.
+
 ## What's proved
 - A player's points on, off and unknown add up to the team's total from the sheets' plays. So do the
   points against and the time, and so do a combination, the other lineups and what's set aside.
