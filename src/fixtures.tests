@@ -7,7 +7,22 @@ import ./sheet { Period, Player, Sheet }
 pub fn sheet_text(body: Str, day: Int = 1) -> Text {
   var text = "date 2026-11-{day.zero_pad(2)}\nteam A Suns\nteam B Tides\n"
   for jersey in 1..=8 { text.add("A{jersey}\nB{jersey}\n") }
-  text + body
+  with_final(text + body)
+}
+
+// Ends a sheet with the score that its plays add up to.
+pub fn with_final(text: Str) -> Text {
+  "{text}\nfinal {points_in(text, "A")}-{points_in(text, "B")}\n"
+}
+
+fn points_in(text: Str, letter: Str) -> Int {
+  text.lines().sum(line => match line.words().list() {
+    [_, tag, ..] if not tag.starts_with(letter) => 0
+    [_, _, "two"] => 2
+    [_, _, "three"] => 3
+    [_, _, "ft", "made"] | [_, _, "technical", "ft", "made"] => 1
+    else => 0
+  })
 }
 
 pub fn game(body: Str, day: Int = 1) -> Sheet {

@@ -28,7 +28,7 @@ test "a subfolder is left alone, even if it's named like a sheet" {
 
 test "every sheet that can't be used is reported" {
   Fs.write_file("season/1.txt", sheet_text("period 1 10:00\n9:00 A9 two"))
-  Fs.write_file("season/2.txt", "")
+  Fs.write_file("season/2.txt", "final 0-0")
   Fs.write_file("season/3.txt", [0xff])
   Fs.write_file("season/4.txt", sheet_text(""))
   Fs.write_file("photos/1.jpg", "")
@@ -42,8 +42,8 @@ test "every sheet that can't be used is reported" {
 }
 
 test "a game isn't counted twice, even from the other team's copy" {
-  Fs.write_file("ours.txt", "date 2026-11-07\nteam A Suns\nteam B Tides")
-  Fs.write_file("theirs.txt", "date 2026-11-07\nteam A TIDES\nteam B Suns")
+  Fs.write_file("ours.txt", "date 2026-11-07\nteam A Suns\nteam B Tides\nfinal 0-0")
+  Fs.write_file("theirs.txt", "date 2026-11-07\nteam A TIDES\nteam B Suns\nfinal 0-0")
   expect problems_in(["ours.txt", "ours.txt"]) == ["ours.txt: this sheet is named twice"]
   [problem] = problems_in(["ours.txt", "theirs.txt"]) else panic("expected one problem")
   expect problem.starts_with("theirs.txt: this is the same game as ours.txt.")
@@ -56,9 +56,9 @@ test "a sheet that's named in two ways isn't taken for a second game" {
 }
 
 test "a team can play more than once in a day" {
-  Fs.write_file("day/1.txt", "date 2026-11-07 game 2\nteam A Suns\nteam B Tides")
-  Fs.write_file("day/2.txt", "date 2026-11-07\nteam A Suns\nteam B Tides")
-  Fs.write_file("day/3.txt", "date 2026-11-07\nteam A Suns\nteam B Bakers")
+  Fs.write_file("day/1.txt", "date 2026-11-07 game 2\nteam A Suns\nteam B Tides\nfinal 0-0")
+  Fs.write_file("day/2.txt", "date 2026-11-07\nteam A Suns\nteam B Tides\nfinal 0-0")
+  Fs.write_file("day/3.txt", "date 2026-11-07\nteam A Suns\nteam B Bakers\nfinal 0-0")
   expect load(["day"]).map(game => game.date_text())
     == ["2026-11-07", "2026-11-07", "2026-11-07 game 2"]
 }

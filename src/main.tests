@@ -3,11 +3,11 @@ import sockets { FakeSignals }
 import system { FakeDisk, FakeEnv, FakeLog, FakeStdin, FakeStdout }
 import unix { FakeTerminal, FileInfo }
 
-const opener = "date 2026-11-07\nteam A Suns\nteam B Tides\n"
+const heading = "date 2026-11-07\nteam A Suns\nteam B Tides\n"
 
 fn disk_with_a_sheet() -> FakeDisk {
   var disk = FakeDisk.new()
-  disk.write_file("season/1.txt", opener)
+  disk.write_file("season/1.txt", heading + "final 0-0")
   disk
 }
 
@@ -47,7 +47,7 @@ test "it says so if there's no terminal" {
 
 test "a bad sheet is reported before the screen is taken over" {
   run_as_written()
-  Fs.write_file("season/1.txt", opener + "period one")
+  Fs.write_file("season/1.txt", heading + "period one")
   expect main() == 1
   expect Stdout.out.is_empty()
   expect Log.lines.any(line => line.contains("five: season/1.txt:4: expected \"period 1\""))

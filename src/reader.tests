@@ -12,7 +12,7 @@ fn mistake_in(text: Str) -> Text {
 }
 
 test "a heading gives the date, the teams and their players" {
-  game = read(heading)
+  game = read(heading + "final 0-0")
   expect "{game.date}" == "2026-11-07" and game.number == 1
   expect game.a.name == "Suns" and game.b.name == "Tides"
   expect game.a.roster.map(member => "{member.jersey} {member.name}") == ["4 Jun", "5 Migs"]
@@ -20,18 +20,18 @@ test "a heading gives the date, the teams and their players" {
 }
 
 test "case, spacing, comments and Windows line endings don't matter" {
-  game =
-    read("# Finals\r\n\r\n DATE 2026-11-07 Game 2\r\nTeam b Barangay  #143\r\nteam A\tSuns\r\n")
+  teams = "Team b Barangay  #143\r\nteam A\tSuns\r\n"
+  game = read("# Finals\r\n\r\n DATE 2026-11-07 Game 2\r\n{teams}FINAL 0-0\r\n")
   expect game.number == 2 and game.b.name == "Barangay #143" and game.a.id == TeamId.named("SUNS")
 }
 
 test "0 and 00 are different jerseys" {
-  expect read(heading + "A0 Nilo\nA00 Rey").a.roster.size == 4
+  expect read(heading + "A0 Nilo\nA00 Rey\nfinal 0-0").a.roster.size == 4
 }
 
 test "a mistake in the heading is reported with its line" {
-  expect mistake_in("") == "there's no line such as \"date 2026-11-07\""
-  expect mistake_in("date 2026-11-07\nteam A Suns") == "there's no \"team B\" line"
+  expect mistake_in("final 0-0") == "there's no line such as \"date 2026-11-07\""
+  expect mistake_in("date 2026-11-07\nteam A Suns\nfinal 0-0") == "there's no \"team B\" line"
   expect mistake_in(each("date", "date 2026-02-30", "date 2026-11-07 2", "date 2026-11-07 game 0"))
     == "1: expected \"date 2026-11-07\", or \"date 2026-11-07 game 2\""
   expect mistake_in("team A Suns\nteam B SUNS") == "2: SUNS can't play against itself"
@@ -58,6 +58,7 @@ test "each kind of play is read" {
       8:00 A? technical
       8:00 B4 technical ft made
       0:00 B9 for B?
+      final 3-4
       """
   )
   plays = game.periods[0].plays
@@ -81,8 +82,8 @@ test "each kind of play is read" {
 
 test "a comment or a name ends with its line, even if that isn't a line feed" {
   end = each("\r", "\u{2028}")
-  expect read(first_period + "# Timeout{end}9:00 A4 three\n").points(:a) == 3
-  expect read(heading + "B5 Lito{end}period 1 10:00{end}9:00 A4 three\n").points(:a) == 3
+  expect read(first_period + "# Timeout{end}9:00 A4 three\nfinal 3-0").points(:a) == 3
+  expect read(heading + "B5 Lito{end}period 1 10:00{end}9:00 A4 three\nfinal 3-0").points(:a) == 3
 }
 
 // These are the mandatory breaks in Unicode's rules for lines.

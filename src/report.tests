@@ -21,7 +21,8 @@ fn truth(games: [Game], on: [Int], off: [Int]) -> Tally {
   sum
 }
 
-const without_us = "date 2026-12-01\nteam A Bakers\nteam B Tides\nperiod 1 8:00\n1:00 A? two"
+const without_us =
+  "date 2026-12-01\nteam A Bakers\nteam B Tides\nperiod 1 8:00\n1:00 A? two\nfinal 2-0"
 
 fn season_of(games: [Game]) -> Season {
   Season.new(games.map(game => game.sheet()) + [reader.read(without_us)], TeamId.named("Suns"))

@@ -4,8 +4,12 @@ import ./reader
 test "a season has the team's own games, on whichever side of the sheet it was" {
   sheets = [
     fixtures.game("period 1 10:00\n9:00 A1 two\n8:00 A6 for A1\nperiod 2 5:00\n1:00 B1 three"),
-    reader.read("date 2026-11-02\nteam A Bakers\nteam B Tides\nperiod 1 8:00\n1:00 A? two"),
-    reader.read("date 2026-11-03\nteam A Bakers\nteam B SUNS\nperiod 1 8:00\n1:00 B? three"),
+    reader.read(
+      "date 2026-11-02\nteam A Bakers\nteam B Tides\nperiod 1 8:00\n1:00 A? two\nfinal 2-0"
+    ),
+    reader.read(
+      "date 2026-11-03\nteam A Bakers\nteam B SUNS\nperiod 1 8:00\n1:00 B? three\nfinal 0-3"
+    ),
   ]
   suns = Season.new(sheets, TeamId.named("Suns"))
   expect total(suns.stints) == Tally { seconds: 23 * 60, scored: 5, conceded: 3 }
@@ -14,8 +18,10 @@ test "a season has the team's own games, on whichever side of the sheet it was" 
 
 test "a player who changes jerseys is still one player" {
   sheets = [
-    reader.read("date 2026-11-01\nteam A Suns\nA4 jun peña\nA10 Migs\nteam B Tides\nB1 Boy"),
-    reader.read("date 2026-11-02\nteam A Tides\nteam B Suns\nB23 Jun PEÑA\nB4 Rey"),
+    reader.read(
+      "date 2026-11-01\nteam A Suns\nA4 jun peña\nA10 Migs\nteam B Tides\nB1 Boy\nfinal 0-0"
+    ),
+    reader.read("date 2026-11-02\nteam A Tides\nteam B Suns\nB23 Jun PEÑA\nB4 Rey\nfinal 0-0"),
   ]
   players = Season.new(sheets, TeamId.named("Suns")).players
   expect players.map(member => "{member.jersey} {member.name}")

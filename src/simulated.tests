@@ -50,6 +50,7 @@ pub fn game(events: [Event], scorer: Scorer, us: Side, day: Int = 1, seed: u64 =
   played.start_period()
   for event in events { played.play(event) }
   played.pass(played.clock)
+  played.write_final()
   played
 }
 
@@ -199,6 +200,12 @@ fn Game.write_heading(edit self) {
   them = @us.other().letter
   @text.add("date 2026-11-{@day.zero_pad(2)}\nteam {@us.letter} Suns\nteam {them} Tides\n")
   for player in 1..=8 { @text.add("{@jersey(player)} #{player}\n{them}{player}\n") }
+}
+
+fn Game.write_final(edit self) {
+  ours = @spells.sum(spell => spell.tally.scored)
+  theirs = @spells.sum(spell => spell.tally.conceded)
+  @text.add(if @us is :a { "final {ours}-{theirs}\n" } else { "final {theirs}-{ours}\n" })
 }
 
 fn Game.write_ours(edit self, slot: Slot, action: Str) {

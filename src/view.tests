@@ -28,6 +28,7 @@ const opener = """
   period 2 10:00
   7:00 A5 three
   1:00 B8 two
+  final 8-5
   """
 
 const rematch = """
@@ -40,6 +41,7 @@ const rematch = """
   period 1 8:00
   4:00 B5 for B4
   3:00 B4 two
+  final 0-2
   """
 
 fn new_app() -> App { App.new([reader.read(opener), reader.read(rematch)]) }
@@ -115,7 +117,7 @@ test "the best teammate is named, and b adds him" {
 
 test "a tie goes to the lower jersey, even one that begins with a zero" {
   roster = "A5 Migs\nA00 Nilo\nA07 Paolo\nA8 Rey\nA10 Jun\n"
-  plays = "period 1 10:00\nstarters A5 A00 A07 A8 A10"
+  plays = "period 1 10:00\nstarters A5 A00 A07 A8 A10\nfinal 0-0"
   var app = App.new([reader.read("date 2026-11-07\nteam A Suns\nteam B Tides\n" + roster + plays)])
   var session = ui.Session.new((80, 24))
   session.send_keys("\r")

@@ -19,7 +19,7 @@ fn main() {
   unnamed = "5:00 A? for A?\n5:00 A9 foul\n5:00 A? for A?\n5:00 A11 foul\n"
   five_more = [0, 4, 5, 7, 9].map(jersey => "1:00 A{jersey} foul\n").join("")
   long = heading + plays.repeat(2500) + "period 2 10:00\n" + unnamed.repeat(2500) + five_more
-  third = "period 3 10:00\n" + unnamed.repeat(2500)
+  third = "period 3 10:00\n" + unnamed.repeat(2500) + "final 2500-0\n"
   io.save("season/long.txt", long.replace("2026-11-07", "1969-12-31") + third)
 
   driver.play([
