@@ -3,6 +3,7 @@ import sockets { FakeSignals }
 import system { FakeDisk, FakeEnv, FakeLog, FakeStdin, FakeStdout }
 import unix { FakeTerminal, FileInfo }
 
+const opener: [u8] = embed "../samples/2026-11-07.txt"
 const heading = "date 2026-11-07\nteam A Suns\nteam B Tides\n"
 
 fn disk_with_a_sheet() -> FakeDisk {
@@ -51,4 +52,20 @@ test "a bad sheet is reported before the screen is taken over" {
   expect main() == 1
   expect Stdout.out.is_empty()
   expect Log.lines.any(line => line.contains("five: season/1.txt:4: expected \"period 1\""))
+}
+
+test "it doesn't start with a sheet that's cut short" {
+  run_as_written()
+  whole = opener.utf8_lossy()
+  cut_short = each(
+    whole.cut_text("8:28 A5 foul").0,
+    whole.replace("final 74-55", ""),
+    whole.replace("final 74-55", "# final 74-55"),
+  )
+  Fs.write_file("season/1.txt", cut_short)
+  Stdin.after(2s, "q")
+  expect main() == 1
+  expect Stdout.out.is_empty()
+  message = "five: season/1.txt: this sheet may be cut short, and needs a \"final\" line"
+  expect Log.lines.any(line => line.contains(message))
 }
