@@ -102,6 +102,20 @@ test "a sheet and its line numbers are the same however each line ends" (seed: u
   expect read(mixed) == read(plain)
 }
 
+test "a sheet that's cut off anywhere is refused" {
+  whole = opener.utf8_lossy().trim_end()
+  for size in 0..whole.size { expect read(whole.first_bytes(size)) fails Mistake { .. } }
+  expect read(whole) succeeds
+}
+
+test "if it's cut off after a whole line, the message says what may have happened" {
+  lines = opener.utf8_lossy().lines()
+  for count in 0..lines.size {
+    expect mistake_in(lines[..count].join("\n"))
+      == "this sheet may be cut short, and needs a \"final\" line, as in \"final 61-58\""
+  }
+}
+
 test "the clock starts again in each period" {
   game = read(first_period + "0:01 A4 two\nperiod 2 5:00\n5:00 B4 three\nfinal 2 - 3")
   expect game.periods.map(period => period.length) == [600, 300]
