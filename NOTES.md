@@ -1,9 +1,6 @@
 # Notes
 
 ## Open questions
-- **Should every sheet have to end with `final`?** Here it's optional, so a sheet that's cut short
-  loads without a word, and its last five get the rest of that period with no points. Requiring it
-  would catch that, but refuse a game that's still being typed up.
 - **Should the program warn of names that look like one player's?** Here it doesn't. "Jun Reyes",
   "Jun Reyes # captain" and a nameless "#4" are three players, each off for the others' games, and
   two nameless players who wore one jersey are one.
@@ -18,6 +15,7 @@
    chose as on, and nobody I chose as off.
 6. The suggested teammate really played with my combination, and nobody did better with it.
 7. No game is counted twice, and no sheet or line is skipped because it couldn't be read.
+8. A sheet that stops before its final score is never counted.
 
 ## Other rules
 - Each game is a plain text file that follows the paper sheet line by line, as README.md describes.
@@ -53,5 +51,7 @@
   then to the lower jersey. Jerseys go by their number, so 0 and then 00 come before 1.
 - Two sheets are the same game if they have the same date, game number and teams.
 - A line ends at any of Unicode's line breaks, such as a carriage return on its own.
-- Only the first mistake in each sheet is reported. In a folder, hidden files and subfolders are
-  left alone, and a link that leads out of it is refused.
+- Only the first mistake in each sheet is reported. A missing `final` comes after a mistake on any
+  line, but before a missing date or team, so an empty sheet is said to be cut short.
+- In a folder, hidden files and subfolders are left alone, and a link that leads out of it is
+  refused.

@@ -91,7 +91,8 @@ Here Cruz, Lim and Garcia are inferred to have started, and the free throw count
 - The plays are `two`, `three`, `foul`, `ft made`, `ft missed`, `technical`, `technical ft made`,
   `technical ft missed`, and `A14 for A9` when 14 comes in for 9.
 - Give a free throw the time of its foul, even if the clock was running.
-- `final` is optional. It has team A's score first, and is checked against the plays.
+- Every sheet ends with `final`, and one without it is refused, as it may be cut short. It has team
+  A's score first, and is checked against the plays.
 - If two teams meet twice in a day, write `date 2026-11-28 game 2` on the second sheet.
 
 If a sheet can't be read, the program names its file and line, and doesn't start. If its plays don't
@@ -140,6 +141,7 @@ They don't rule out a crash, or a program that refuses every sheet or sets every
 - Everything from a sheet's text to the numbers, on simulated seasons whose true lineups are known.
   They have `?`, technicals, missing substitutions, changing jerseys and the team on either side.
 - That a sheet is read as it's written, that none is skipped, and what each play is worth.
+- That a sheet that's cut short is refused. A sample is cut at every byte.
 - That a stretch lists its plays that score nothing, such as fouls.
 - The order of the lists, the tie that goes to the lower jersey, the keys and all that's drawn.
 - The built program, on the samples and on a season of 2,000 games.

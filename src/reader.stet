@@ -72,6 +72,11 @@ fn Draft.read_line(edit self, line: Int, words: [Str]) {
 }
 
 fn Draft.finish(take self) -> Sheet {
+  // This comes first, since it would explain anything else that's missing.
+  if not @is_over {
+    fail bad("this sheet may be cut short, and needs a \"final\" line, as in \"final 61-58\"")
+  }
+
   Sheet {
     date: @date else fail bad("there's no line such as \"date 2026-11-07\""),
     number: @number,
