@@ -1,4 +1,6 @@
 import random
+import ./fixtures
+import ./league
 
 const heading = "date 2026-11-07\nteam A Suns\nA4 Jun\nA5 Migs\nteam B Tides\nB4 Boy\nB9\n"
 
@@ -100,6 +102,28 @@ test "a sheet and its line numbers are the same however each line ends" (seed: u
   }
 
   expect read(mixed) == read(plain)
+}
+
+test "a remark after a name or a play changes nothing" {
+  lines = [
+    ("team A Sampaloc Suns", "#home"),
+    ("A4 Jun Reyes", "# captain"),
+    ("period 1 10:00", "# late start"),
+    ("9:17 A5 three", "# from the corner"),
+    ("final 74-55", "# signed"),
+  ]
+  var edits = List<(Str, Str, Text)>()
+  for (line, remark) in lines {
+    edits.push(("2026-11-07", line, "{line} {remark}"))
+    expect fixtures.samples(edits) == fixtures.samples()
+  }
+}
+
+test "a # before a digit is part of a name" {
+  sheets =
+    fixtures.samples([("2026-11-07", "team B Tondo Tides", "team B Barangay #628 # visitors")])
+  expect league.teams(sheets).map(team => "{team.name} {team.games}")
+    == ["Sampaloc Suns 3", "Barangay #628 1", "Quiapo Bakers 1", "Tondo Tides 1"]
 }
 
 test "a sheet that's cut off anywhere is refused" {
