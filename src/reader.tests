@@ -119,6 +119,27 @@ test "a remark after a name or a play changes nothing" {
   }
 }
 
+const spaces = [" ", "   ", "\t", "\u{a0}"]
+const remark_starts = ["#", "##", "##4", "#home", "#é", "#?", "#-1", "#A4"]
+const remark_words = ["#", "#4", "5", "game 2", "A4", "two", "for A5", "made", "final 0-0", "Jr."]
+
+fn one_of(edit rng: random.Rng, choices: [Str]) -> Text { choices[rng.below(choices.size)] }
+
+test "a sheet is the same whatever remarks its lines have" (seed: u64) {
+  plain =
+    opener.utf8_lossy().replace("A4 Jun Reyes", "A4").replace("Tondo Tides", "#1 Barangay #628 C#")
+  var rng = random.new(seed), remarked = ""
+  for line in plain.lines() {
+    remarked.add(line + one_of(edit rng, spaces))
+    remarked.add(one_of(edit rng, if line.is_empty() { ["#", "#4"] } else { remark_starts }))
+    for _ in 0..rng.below(3) { remarked.add(" " + one_of(edit rng, remark_words)) }
+    remarked.add("\n")
+  }
+
+  expect read(plain).b.name == "#1 Barangay #628 C#"
+  expect read(remarked) == read(plain)
+}
+
 test "a # before a digit is part of a name" {
   sheets =
     fixtures.samples([("2026-11-07", "team B Tondo Tides", "team B Barangay #628 # visitors")])
