@@ -1,9 +1,9 @@
 # Notes
 
 ## Open questions
-- **Should the program warn of names that look like one player's?** Here it doesn't. "Jun Reyes",
-  "Jun Reyes # captain" and a nameless "#4" are three players, each off for the others' games, and
-  two nameless players who wore one jersey are one.
+- **Should the program warn of names that look like one player's?** Here it doesn't. "Jun Reyes"
+  and a nameless "#4" are two players, each off for the other's games, and two nameless players who
+  wore one jersey are one.
 
 ## Rules that must always hold
 1. A player's points on, off and unknown add up exactly to my team's total on the sheets. So do the
@@ -16,6 +16,7 @@
 6. The suggested teammate really played with my combination, and nobody did better with it.
 7. No game is counted twice, and no sheet or line is skipped because it couldn't be read.
 8. A sheet that stops before its final score is never counted.
+9. A remark never changes a name or a number.
 
 ## Other rules
 - Each game is a plain text file that follows the paper sheet line by line, as README.md describes.

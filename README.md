@@ -93,6 +93,9 @@ Here Cruz, Lim and Garcia are inferred to have started, and the free throw count
 - Give a free throw the time of its foul, even if the clock was running.
 - Every sheet ends with `final`, and one without it is refused, as it may be cut short. It has team
   A's score first, and is checked against the plays.
+- A word that begins with `#` starts a remark, which runs to the end of its line, as in
+  `A4 Jun Reyes # captain`. A `#` directly followed by a digit doesn't, so `Barangay #628` is a
+  name, and so is `Jun Reyes #1 scorer`. A line that begins with `#` is always all remark.
 - If two teams meet twice in a day, write `date 2026-11-28 game 2` on the second sheet.
 
 If a sheet can't be read, the program names its file and line, and doesn't start. If its plays don't
@@ -142,6 +145,7 @@ They don't rule out a crash, or a program that refuses every sheet or sets every
   They have `?`, technicals, missing substitutions, changing jerseys and the team on either side.
 - That a sheet is read as it's written, that none is skipped, and what each play is worth.
 - That a sheet that's cut short is refused. A sample is cut at every byte.
+- That a remark changes nothing. A sample is read with a random one on every line.
 - That a stretch lists its plays that score nothing, such as fouls.
 - The order of the lists, the tie that goes to the lower jersey, the keys and all that's drawn.
 - The built program, on the samples and on a season of 2,000 games.

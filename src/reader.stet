@@ -36,8 +36,8 @@ pub fn read(text: Str) -> Sheet {
 
   var draft = Draft {}
   for index, line in with_line_feeds(text.trim_prefix(byte_order_mark)).lines() {
-    words = unicode.words(line)
-    if words.is_empty() or words[0].starts_with("#") { continue }
+    words = words_before_remark(line)
+    if words.is_empty() { continue }
     draft.read_line(index + 1, words) catch e {
       fail Mistake { line: index + 1, message: e.message }
     }
@@ -51,6 +51,16 @@ fn with_line_feeds(text: Str) -> Text {
   for ending in line_endings { uniform = uniform.replace(ending, "\n") }
   uniform
 }
+
+fn words_before_remark(line: Str) -> List<Str> {
+  var words = unicode.words(line)
+  if words.first() is some(first) and first.starts_with("#") { return [] }
+  if words.find_where(starts_remark) is some(at) { words.truncate(at) }
+  words
+}
+
+// A # that's followed by a digit is part of a name, as in "Barangay #628".
+fn starts_remark(word: Str) -> Bool { word.starts_with("#") and word.get(1) is not some('0'..='9') }
 
 fn bad(message: Str) -> BadLine { BadLine { message } }
 
