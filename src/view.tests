@@ -1,8 +1,6 @@
-// A Session runs the view with no terminal.
 import ./reader
-
-const down = "\x1b[B"
-const escape = "\x1b"
+import ./screens { down, escape, render }
+import ./sheet { Sheet }
 
 const opener = """
   date 2026-11-07
@@ -44,22 +42,10 @@ const rematch = """
   final 0-2
   """
 
-fn new_app() -> App { App.new([reader.read(opener), reader.read(rematch)]) }
+fn sheets() -> List<Sheet> { [reader.read(opener), reader.read(rematch)] }
 
-fn render(edit session: ui.Session, edit app: App) -> Text {
-  session.render((edit provider) => with ui.View = edit provider { show(edit app) }).text()
-}
-
-// Returns the lines on the screen after each group of keys is typed, with single spaces and
-// without the blank ones.
 fn screen_after(groups: [Str], width: Int = 80) -> List<Text> {
-  var app = new_app(), session = ui.Session.new((width, 24)), text = ""
-  for keys in groups {
-    session.send_keys(keys)
-    text = render(edit session, edit app)
-  }
-
-  text.lines().filter(line => not line.is_blank()).map(line => line.words().list().join(" "))
+  screens.after(sheets(), groups, width)
 }
 
 test "the teams are listed, with the one that played most first" {
@@ -194,7 +180,7 @@ test "a combination's lineups are compared, and each opens into its stretches" {
 }
 
 test "no keys can break the screen, whatever its size" (choices: List<u8>, columns: u8, rows: u8) {
-  var app = new_app(), session = ui.Session.new((columns % 120, rows % 40))
+  var app = App.new(sheets()), session = ui.Session.new((columns % 120, rows % 40))
   _ = render(edit session, edit app)
   for choice in choices.first_items(60) {
     events = session.active_events()

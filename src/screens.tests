@@ -1,0 +1,27 @@
+// Runs the view in a Session, which needs no terminal.
+import extra/term_ui as ui
+import ./app { App }
+import ./sheet { Sheet }
+import ./view
+
+pub const down = "\x1b[B"
+pub const escape = "\x1b"
+
+pub fn render(edit session: ui.Session, edit app: App) -> Text {
+  session.render((edit provider) => with ui.View = edit provider { view.show(edit app) }).text()
+}
+
+// Types the keys, and returns the lines on the screen, with single spaces and without the blank
+// ones.
+pub fn press(edit session: ui.Session, edit app: App, keys: Str) -> List<Text> {
+  session.send_keys(keys)
+  text = render(edit session, edit app)
+  text.lines().filter(line => not line.is_blank()).map(line => line.words().list().join(" "))
+}
+
+// Starts the app, types each group of keys, and returns the last screen.
+pub fn after(sheets: [Sheet], groups: [Str], width: Int = 80) -> List<Text> {
+  var app = App.new(copy sheets), session = ui.Session.new((width, 24)), lines = List<Text>()
+  for keys in groups { lines = press(edit session, edit app, keys) }
+  lines
+}
