@@ -1,5 +1,8 @@
+import random
 import ./fixtures { samples }
+import ./reader
 import ./screens { down }
+import ./sheet { Sheet }
 
 // Returns the jersey and the name on each row that's marked.
 fn marked(lines: [Text]) -> List<Text> {
@@ -61,4 +64,74 @@ test "a player with no name is marked too, even when he's the best to add or is 
   chosen = screens.after(sheets, ["\r{down}o{down}f"])
   expect has_row(chosen, "ON 4 * #4 ") and has_row(chosen, "OFF 4 * Jun Reyes ")
   expect warning(chosen) == "* May be the same player as #4, who first wore jersey 4 on 2026-11-07."
+}
+
+const names = ["Ana", "Ben", "Caloy", "Dodong", "Erap", "Fe"]
+const jerseys = ["0", "00", "4", "10"]  // These are in order.
+
+// Who wore each of the jerseys, if anyone did.
+type Roster = List<Text?>
+
+fn draw_roster(edit rng: random.Rng) -> Roster {
+  var drawn = names.map(name => "{name}")
+  rng.shuffle(edit drawn)
+  List.filled_by(jerseys.size, at => if rng.below(2) == 0 { drawn[at] } else { none })
+}
+
+fn team_text(letter: Str, name: Str, roster: Roster) -> Text {
+  var text = "team {letter} {name}\n"
+  for at, wearer in reverse roster {
+    if wearer is some(player) { text.add("{letter}{jerseys[at]} {player}\n") }
+  }
+
+  text
+}
+
+// The ticket's rule, by trying every game and jersey in order.
+fn true_warning(name: Text, games: [(Text, Roster)]) -> Text? {
+  var others = Map<Text, Text>()
+  for (date, roster) in games {
+    for at, wearer in roster {
+      other = wearer else continue
+      if not games.any(game => game.1[at] == name) { continue }
+      if games.any(game => game.1.has(name) and game.1.has(other)) { continue }
+      _ = others.get_or_insert(other, "{other}, who first wore jersey {jerseys[at]} on {date}")
+    }
+  }
+
+  more = if others.size > 1 { ", or as {others.size - 1} more" } else { "" }
+  "* May be the same player as {try others.values().first()}{more}."
+}
+
+test "each team's players are marked and warned of just as the rule says" (seed: u64) {
+  var rng = random.new(seed), teams = ["Bakers", "Suns", "Tides"]
+  var sheets = List<Sheet>(), games = Map<Text, List<(Text, Roster)>>()
+  for at in 0..1 + rng.below(9) {
+    date = "2026-11-0{at / 2 + 1}" + if at % 2 == 1 { " game 2" } else { "" }
+    rng.shuffle(edit teams)
+    var text = "date {date}\n"
+    for position, letter in ["A", "B"] {
+      roster = draw_roster(edit rng)
+      text.add(team_text(letter, teams[position], roster))
+      games.get_or_insert(teams[position], []).push((date, roster))
+    }
+
+    sheets.push(reader.read(text + "final 0-0"))
+  }
+
+  var app = App.new(sheets), session = ui.Session.new((80, 24))
+  for team in copy app.teams {
+    played = games[team.name]
+    var lines = screens.press(edit session, edit app, "\r")
+    members = copy app.season.players
+    doubtful = members.filter(member => true_warning(member.name, played) is not none)
+    for member in members {
+      expect marked(lines) == doubtful.map(each => "{each.jersey} {each.name}")
+      expect warning(lines) == true_warning(member.name, played)
+      lines = screens.press(edit session, edit app, ["", "o", "f"][rng.below(3)] + down)
+    }
+
+    _ = screens.press(edit session, edit app, screens.escape)
+    _ = screens.press(edit session, edit app, down)
+  }
 }
