@@ -1,9 +1,7 @@
 # Notes
 
 ## Open questions
-- **Should the program warn of names that look like one player's?** Here it doesn't. "Jun Reyes"
-  and a nameless "#4" are two players, each off for the other's games, and two nameless players who
-  wore one jersey are one.
+None.
 
 ## Rules that must always hold
 1. A player's points on, off and unknown add up exactly to my team's total on the sheets. So do the
@@ -17,6 +15,7 @@
 7. No game is counted twice, and no sheet or line is skipped because it couldn't be read.
 8. A sheet that stops before its final score is never counted.
 9. A remark never changes a name or a number.
+10. A warning about names changes no number and no suggestion.
 
 ## Other rules
 - Each game is a plain text file that follows the paper sheet line by line, as README.md describes.
@@ -44,8 +43,13 @@
 - Plays at the same time count in the order of their lines. A lineup with no time and no points
   isn't listed.
 - A player who missed a game is off for it.
-- Names match whatever their case. A player with no name is known by his jersey, as "#3". The
-  stretches show the jerseys worn that day, and the other pages each player's latest.
+- Names match whatever their case. A player with no name is known by his jersey, as "#3", so two
+  nameless players who wore one jersey are one. The stretches show the jerseys worn that day, and
+  the other pages each player's latest.
+- For the warning about names, a player wore a jersey if a roster lists him with it, even if he
+  didn't play. Jerseys match as they're written, so 0 and 00 differ, and so do 7 and 07.
+- That warning names the other player with the earliest game in a shared jersey, and counts each
+  further player once. If two have the same first game, it names the one with the lower jersey.
 - The best teammate has the best margin per 40 minutes alongside the chosen players. Anyone with
   five minutes of that ranks ahead of anyone with less, so that one lucky basket doesn't win.
 - Teammates are ranked by the rate as it's shown, to a tenth. A tie goes to more time together, and

@@ -49,6 +49,20 @@ Each player's row shows how the rest of your combination did with him on, and th
 | `a` | List the stretches that are set aside, and why |
 | Esc, `q` | Go back, or quit |
 
+### One player under two names
+A misspelled or missing name makes a second player, who's counted as off for the first one's games.
+So a `*` marks two of a team's players if they wore the same jersey, and no sheet lists both for that
+team. Select either row to see where to look:
+
+```text
+* May be the same player as Nilo Pena, who first wore jersey 0 on 2026-11-07.
+```
+
+If there are several others, it names the one who wore a shared jersey first, and says how many more
+there are. Nobody is merged and no number changes, so correct the sheet if they're one player. A
+jersey that really changed hands is marked too, until a sheet lists both players. A misspelling
+under a different jersey isn't marked.
+
 ## Score sheets
 A sheet is a UTF-8 text file for one game, with the plays in the order that they happened.
 
@@ -131,6 +145,8 @@ show five players for a stretch, or contradict each other, that play is set asid
   A rate is the margin per 40 minutes to the nearest tenth.
 - The lineups in a combination add up to it. Each of its stretches is under just one lineup, and a
   lineup's numbers are the sums of just the stretches that it opens into.
+- A warning about names changes none of the above, which holds whoever is marked. The warnings are
+  never left over from another team.
 - No two loaded sheets have the same date, game number and teams. In each, the clock counts down and
   every named player is on his team's roster, which the proofs about seconds and lineups rely on.
 
@@ -146,6 +162,8 @@ They don't rule out a crash, or a program that refuses every sheet or sets every
 - That a sheet is read as it's written, that none is skipped, and what each play is worth.
 - That a sheet that's cut short is refused. A sample is cut at every byte.
 - That a remark changes nothing. A sample is read with a random one on every line.
+- Who is marked as maybe one player, and what the warning says. It's compared with a plain search of
+  random leagues.
 - That a stretch lists its plays that score nothing, such as fouls.
 - The order of the lists, the tie that goes to the lower jersey, the keys and all that's drawn.
 - The built program, on the samples and on a season of 2,000 games.
@@ -156,5 +174,5 @@ That each free throw has a foul is checked as a sheet is read, and again as its 
 In src/, `loader` and `reader` turn files into a `sheet`. `court` infers the lineups from each play's
 `evidence` and a `headcount`, unless `conflict` finds that no five fit. `credit` ties free throws to
 fouls, `stretch` cuts up a period and `season` gathers a team's stretches. `choice`, `report`,
-`teammate` and `fives` work out the numbers. `app` holds what's open, and `view` and the `_page`
-files draw it.
+`teammate` and `fives` work out the numbers, and `alias` finds the names that may be one player's.
+`app` holds what's open, and `view` and the `_page` files draw it.

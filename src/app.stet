@@ -1,4 +1,5 @@
 // What the coach is looking at. This module knows nothing about how it's drawn.
+import ./alias { Aliases }
 import ./choice { Choice, Group, Pick, is_total }
 import ./fives { Five }
 import ./league { Entry }
@@ -19,6 +20,7 @@ pub type App {
   pub readonly teams: List<Entry>,
   pub readonly team: Entry,
   pub readonly season: Frozen<Season>,
+  pub readonly aliases: Frozen<Map<Player, Aliases>>,
   pub readonly report: Report,
   pub screen: Screen = Screen { page: :teams },
   earlier: List<Screen> = [],  // The screens to go back through.
@@ -27,13 +29,24 @@ pub type App {
   claim identical(@season.value, Season.new(@sheets.value, @team.id))
   claim @report.is_true_of(@season.value)
 
+  // Nor are any warnings.
+  claim identical(@aliases.value, alias.find(@sheets.value, @team.id))
+
 pub fn App.new(take sheets: List<Sheet>) -> App {
   require not sheets.is_empty()
 
   teams = league.teams(sheets)
   season = Season.new(sheets, teams[0].id)
   report = Report.new(season, Choice {})
-  App { sheets: Frozen.of(sheets), teams, team: teams[0], season: Frozen.of(season), report }
+  aliases = Frozen.of(alias.find(sheets, teams[0].id))
+  App {
+    sheets: Frozen.of(sheets),
+    teams,
+    team: teams[0],
+    season: Frozen.of(season),
+    aliases,
+    report,
+  }
 }
 
 // Coming back to the same team keeps its combination.
@@ -41,6 +54,7 @@ pub fn App.open_team(edit self, team: Entry) {
   if team.id != @team.id {
     @team = team
     @season = Frozen.of(Season.new(@sheets.value, team.id))
+    @aliases = Frozen.of(alias.find(@sheets.value, team.id))
     @report = Report.new(@season.value, Choice {})
   }
 

@@ -1,14 +1,19 @@
 // The page on which players are chosen as on or off.
 import extra/term_ui as ui
 import extra/tui { Run, Style }
+import ./alias { Aliases }
 import ./app { App }
 import ./cells { faint, number_column, plain, strong }
 import ./choice { Choice, Pick }
 import ./report { Report, Row }
 import ./season { Tally }
+import ./sheet { Sheet }
 import ./teammate
 
 const highlight = Style { color: :cyan, bold: true }
+
+// This goes before the name of a player who may be another, where a long name can't push it out.
+const alias_mark = "*"
 
 const columns = [
   ui.TableColumn { title: "", width: :fixed(4) },
@@ -35,9 +40,15 @@ pub fn show(edit app: App) {
   summary(app.report)
   suggestion(app.report, best)
   ui.separator()
-  player_table(edit app, List.filled_by(rows.size, at => player_cells(rows[at], best == at)))
+  player_table(edit app, List.filled_by(rows.size, at => {
+    player_cells(rows[at], best == at, app.aliases.value.has(rows[at].member.player))
+  }))
 
   if rows.get(app.screen.row) is some(row) {
+    if app.aliases.value.get(row.member.player) is some(aliases) {
+      alias_warning(aliases, app.sheets.value)
+    }
+
     season_sums(app.report, row)
     if ui.is_pressed(:char('o'), help: "on") { app.toggle(row.member.player, :on) }
     if ui.is_pressed(:char('f'), help: "off") { app.toggle(row.member.player, :off) }
@@ -152,16 +163,32 @@ fn width_of(column: Size, rows: [List<Run>]) -> Int {
   widest
 }
 
-fn player_cells(row: Row, is_best: Bool) -> List<Run> {
+fn player_cells(row: Row, is_best: Bool, has_alias: Bool) -> List<Run> {
   mark = match row.pick {
     some(:on) => Run { text: "ON", style: Style { color: :green, bold: true } }
     some(:off) => Run { text: "OFF", style: Style { color: :red, bold: true } }
     none => Run { text: if is_best { "best" } else { "" }, style: highlight }
   }
 
-  [mark, plain(row.member.jersey), plain(row.member.name)]
+  name = if has_alias {
+    Run { text: "{alias_mark} {row.member.name}", style: cells.caution }
+  } else {
+    plain(row.member.name)
+  }
+
+  [mark, plain(row.member.jersey), name]
     + cells.numbers(row.within.on)
     + cells.numbers(row.within.off)
+}
+
+fn alias_warning(aliases: Aliases, sheets: [Sheet]) {
+  other = aliases.earliest.member
+  debut = "first wore jersey {other.jersey} on {sheets[aliases.earliest.game].date_text()}"
+  more = if aliases.more > 0 { ", or as {aliases.more} more" } else { "" }
+  ui.text(
+    "{alias_mark} May be the same player as {other.name}, who {debut}{more}.",
+    style: cells.caution,
+  )
 }
 
 // Shows how the selected player's season adds up to the team's.

@@ -66,6 +66,21 @@ test "a player with no name is marked too, even when he's the best to add or is 
   expect warning(chosen) == "* May be the same player as #4, who first wore jersey 4 on 2026-11-07."
 }
 
+test "at 80 by 24, long names and a long list hide neither the warning nor its row" {
+  long = "Jose Protasio Rizal Mercado y Alonso Realonda"
+  reserves = List.filled_by(15, at => "B{at + 30} Reserve {at}\n").join("")
+  sheets = samples([
+    ("2026-11-07", "A0 Nilo Peña", "A0 Nilo Peña\nA99 {long} Jr."),
+    ("2026-11-14", "B0 Nilo Peña", "B0 Nilo Peña\n{reserves}B99 {long}"),
+    ("2026-11-21", "B0 Nilo Peña", "B0 Nilo Peña\nB99 Pepe"),
+  ])
+  lines = screens.after(sheets, ["\r"] + List.filled(26, down))
+  expect has_row(lines, "99 * Pepe ") and has_row(lines, "99 * Jose Protasio")
+  expect warning(lines)
+    == "* May be the same player as {long} Jr., who first wore jersey 99 on 2026-11-07, or as 1 more."
+  expect has_row(lines, "Pepe For: ") and lines[lines.size - 1].ends_with("q quit")
+}
+
 const names = ["Ana", "Ben", "Caloy", "Dodong", "Erap", "Fe"]
 const jerseys = ["0", "00", "4", "10"]  // These are in order.
 

@@ -1,5 +1,6 @@
 // Runs the built program on far more than a league plays: 2,000 games for one team, and then three
 // periods of 10,000 plays. The last two name no substitute, and the second ends with a conflict.
+// One player has 21 spellings.
 import io
 import time { Date }
 import ./driver
@@ -11,7 +12,8 @@ fn main() {
   text = opener.utf8() else panic("the sample isn't UTF-8")
   for day in 0..2000 {
     date = Date.from_day_number(day)
-    io.save("season/{date}.txt", text.replace("2026-11-07", "{date}"), durable: false)
+    spelled = if day % 100 == 0 { text.replace("Peña", "Pena {day}") } else { text }
+    io.save("season/{date}.txt", spelled.replace("2026-11-07", "{date}"), durable: false)
   }
 
   heading = text.cut_text("period 1").0 + "period 1 10:00\nstarters A0 A4 A5 A7 A9\n"
@@ -25,6 +27,7 @@ fn main() {
   driver.play([
     ("", "Sampaloc Suns 2001"),
     ("\r", "Whole season 80030:00 {2000 * 74 + 2500} {2000 * 55}"),
+    ("", "Nilo Pena 0, who first wore jersey 0 on 1970-01-01, or as 19 more."),
     ("a", "conflict, line {long.lines().size}"),
     ("\x1b", "Whole season"),
     ("o", "On: Nilo Peña"),
