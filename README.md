@@ -51,8 +51,8 @@ Each player's row shows how the rest of your combination did with him on, and th
 
 ### One player under two names
 A misspelled or missing name makes a second player, who's counted as off for the first one's games.
-So a `*` marks two of a team's players if they wore the same jersey, and no sheet lists both for that
-team. Select either row to see where to look:
+So a `*` marks two of a team's players if they wore the same jersey, and no sheet lists both for
+that team. Select either row to see where to look:
 
 ```text
 * May be the same player as Nilo Pena, who first wore jersey 0 on 2026-11-07.
@@ -131,6 +131,8 @@ show five players for a stretch, or contradict each other, that play is set asid
   Each second of a period is in just one stretch.
 - A play counts in the stretch where it happened. A free throw counts in that of the other team's
   latest foul of its kind at that time.
+- A stretch holds just the plays that count in it, each once and in the sheet's order, even those
+  that score nothing. A lineup with no time and no points isn't a stretch, so its fouls are in none.
 - If a period's plays are true, a stretch's players were on the court for each of its seconds and
   plays, even if it has no plays, and the period isn't called a conflict. "True" includes that no
   substitution is missing, though any may have a `?`.
@@ -164,7 +166,7 @@ They don't rule out a crash, or a program that refuses every sheet or sets every
 - That a remark changes nothing. A sample is read with a random one on every line.
 - Who is marked as maybe one player, and what the warning says. It's compared with a plain search of
   random leagues.
-- That a stretch lists its plays that score nothing, such as fouls.
+- That the plays page shows the plays that its stretch holds.
 - The order of the lists, the tie that goes to the lower jersey, the keys and all that's drawn.
 - The built program, on the samples and on a season of 2,000 games.
 

@@ -58,6 +58,12 @@ pub fn cut(period: Period, side: Side) -> List<Stretch> {
     }
   }
 
+  // A stretch has every play that counts in it, once and in order, even those that score nothing.
+  claim every stretch in result {
+    stretch.credits
+      == credit.credits(period.plays).filter(each => stretch.first <= each.moment <= stretch.last)
+  }
+
   plays = period.plays
   lineups = court.reconstruct(plays, side)
   credits = credit.credits(plays)
