@@ -166,7 +166,8 @@ They don't rule out a crash, or a program that refuses every sheet or sets every
 - That a remark changes nothing. A sample is read with a random one on every line.
 - Who is marked as maybe one player, and what the warning says. It's compared with a plain search of
   random leagues.
-- That the plays page shows the plays that its stretch holds.
+- That the plays page lists its stretch's plays, with the right words, names and running score. Every
+  stretch of random games is opened, with every kind of play and the team on either side.
 - The order of the lists, the tie that goes to the lower jersey, the keys and all that's drawn.
 - The built program, on the samples and on a season of 2,000 games.
 

@@ -1,5 +1,7 @@
+import random
 import ./reader
-import ./screens { down }
+import ./screens { down, escape }
+import ./sheet { Side }
 
 // This is the sheet in README.md.
 const example = """
@@ -68,4 +70,162 @@ test "a technical and a three are listed for what they are" {
     "25 6:15 Tondo Tides (unknown) scores three 0-3",
     "26 2:30 Sampaloc Suns Rey Garcia scores two 2-3",
   ]
+}
+
+// Each kind of play, as a scorer writes it and as the page tells it. `after` is the foul that a
+// free throw needs.
+table Kind         | written: Str          | told: Str           | points: Int | after: Str? {
+  two              | "two"                 | "scores two"        | 2           | none
+  three            | "three"               | "scores three"      | 3           | none
+  foul             | "foul"                | "fouls"             | 0           | none
+  technical        | "technical"           | "gets a technical"  | 0           | none
+  made             | "ft made"             | "free throw made"   | 1           | "foul"
+  missed           | "ft missed"           | "free throw missed" | 0           | "foul"
+  technical_made   | "technical ft made"   | "free throw made"   | 1           | "technical"
+  technical_missed | "technical ft missed" | "free throw missed" | 0           | "technical"
+  substitution     | "for"                 | "in for"            | 0           | none
+}
+
+// What one of the Suns' stretches should open into.
+type Page {
+  title: Text,
+  start: Int,
+  end: Int = 0,
+  scored: Int = 0,
+  conceded: Int = 0,
+  rows: List<Text> = [],
+}
+
+fn clock(seconds: Int) -> Text { "{seconds / 60}:{(seconds % 60).zero_pad(2)}" }
+
+fn Page.lines(self) -> List<Text> {
+  margin = "{if @scored > @conceded { "+" } else { "" }}{@scored - @conceded}"
+  played = "{clock(@start)} to {clock(@end)}: {clock(@start - @end)} played"
+  [@title, "{played}, {@scored} for, {@conceded} against, {margin}"] + @rows
+}
+
+// Writes a random sheet, and works out its pages as it goes.
+type Scribe {
+  rng: random.Rng,
+  day: Int,
+  us: Side,
+  lines: List<Text> = [],
+  pages: List<Page> = [],
+  clock: Int = 0,
+  // The first five are on.
+  squads: [List<Int>; 2] = [[1, 2, 3, 4, 5, 6, 7], [1, 2, 3, 4, 5, 6, 7]],
+  fouls: Map<(Side, Text), Size> = Map(),  // The page of each kind of foul, until the clock moves.
+}
+
+fn Scribe.team(self, side: Side) -> Text {
+  if side == @us { "Suns" } else { "Rivals {@day}" }
+}
+
+// A jersey has a different wearer on each team, and on each day.
+fn Scribe.name(self, side: Side, jersey: Int) -> Text {
+  "{if side == @us { "Sun" } else { "Rival" }}{(jersey + @day) % 7}"
+}
+
+// Returns a player as he's written and as he's told.
+fn Scribe.mention(edit self, side: Side, slot: Int) -> (Text, Text) {
+  if @rng.below(8) == 0 { return ("{side.letter}?", "(unknown)") }
+  jersey = @squads[Int(side)][slot]
+  ("{side.letter}{jersey}", @name(side, jersey))
+}
+
+fn Scribe.write_game(edit self) {
+  @lines.push("date 2026-11-0{@day}")
+  for side in Side.all {
+    @lines.push("team {side.letter} {@team(side)}")
+    for jersey in 1..=7 { @lines.push("{side.letter}{jersey} {@name(side, jersey)}") }
+  }
+
+  for number in 1..=2 { @write_period(number) }
+  (ours, theirs) = (@pages.sum(page => page.scored), @pages.sum(page => page.conceded))
+  @lines.push(if @us is :a { "final {ours}-{theirs}" } else { "final {theirs}-{ours}" })
+}
+
+fn Scribe.write_period(edit self, number: Int) {
+  (@clock, @fouls) = (600, Map())
+  @lines.push("period {number} 10:00")
+  if @rng.below(2) == 0 {
+    @lines.push(
+      "starters " + @squads[Int(@us)][..5].map(jersey => "{@us.letter}{jersey}").join(" ")
+    )
+  }
+
+  title = "2026-11-0{@day} against {@team(@us.other())}, period {number}"
+  @pages.push(Page { title, start: @clock })
+  for _ in 0..@rng.below(50) {
+    if @rng.below(6) == 0 {
+      (@clock, @fouls) = (max(@clock - 1 - @rng.below(150), 0), Map())
+    }
+
+    side = Side.all[@rng.below(2)]
+    @write_play(side, Kind.all[@rng.below(Kind.all.size)])
+  }
+}
+
+fn Scribe.write_play(edit self, side: Side, kind: Kind) {
+  current = @pages.size - 1
+  counts_on = match kind.after {
+    some(foul) => @fouls.get((side.other(), foul)) else return
+    none => current
+  }
+
+  slot = @rng.below(5)
+  (tag, name) = @mention(side, slot)
+  var written = "{tag} {kind.written}", told = "{name} {kind.told}"
+  if kind is :substitution {
+    @squads[Int(side)].swap(slot, 5 + @rng.below(2))
+    (new_tag, new_name) = @mention(side, slot)
+    (written, told) = ("{new_tag} {kind.written} {tag}", "{new_name} {kind.told} {name}")
+  }
+
+  @lines.push("{clock(@clock)} {written}")
+  if kind is :foul | :technical { @fouls[(side, kind.written)] = current }
+
+  var row = "{@lines.size} {clock(@clock)} {@team(side)} {told}"
+  edit page = @pages[counts_on]
+  if side == @us { page.scored += kind.points } else { page.conceded += kind.points }
+  if counts_on != current { row.add(" (counts at the foul)") }
+  if kind.points > 0 { row.add(" {page.scored}-{page.conceded}") }
+  page.rows.push(row)
+
+  if kind is :substitution and side == @us {
+    page.end = @clock
+    @pages.push(Page { title: page.title, start: @clock })
+  }
+}
+
+// Opens every stretch that's behind a key on the page of players.
+fn pages_behind(key: Str, sheets: [Sheet]) -> List<List<Text>> {
+  var app = App.new(copy sheets), session = ui.Session.new((120, 60))
+  _ = screens.press(edit session, edit app, "\r{key}")
+  :stretches(listing) = copy app.screen.page else panic("the stretches aren't open")
+  var pages = List<List<Text>>()
+  for _ in listing.positions {
+    lines = screens.press(edit session, edit app, "\r")
+    pages.push(lines[1..3] + listed(lines))
+    _ = screens.press(edit session, edit app, escape)
+    _ = screens.press(edit session, edit app, down)
+  }
+
+  pages
+}
+
+test "each stretch opens into just its plays, as they're written, from the team's side" (
+  seed: u64,
+) {
+  var rng = random.new(seed), sheets = List<Sheet>(), expected = List<List<Text>>()
+  for at, us in Side.all {
+    var scribe = Scribe { rng: random.new(u64(rng.below(1_000_000))), day: at + 1, us }
+    scribe.write_game()
+    sheets.push(reader.read(scribe.lines.join("\n")))
+    for page in scribe.pages {
+      if page.start > page.end or page.scored + page.conceded > 0 { expected.push(page.lines()) }
+    }
+  }
+
+  expect (pages_behind("\r", sheets) + pages_behind("a", sheets)).sorted() == expected.sorted()
 }
