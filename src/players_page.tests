@@ -66,6 +66,19 @@ test "a player with no name is marked too, even when he's the best to add or is 
   expect warning(chosen) == "* May be the same player as #4, who first wore jersey 4 on 2026-11-07."
 }
 
+test "another player counts once, however many jerseys they shared" {
+  rosters = ["A10 Ben\nA4 Caloy", "A4 Ben", "A4 Ana", "A10 Ana"]
+  sheets = List.filled_by(rosters.size, at => {
+    reader.read("date 2026-11-0{at + 1}\nteam A Suns\n{rosters[at]}\nteam B Tides\nfinal 0-0")
+  })
+
+  // Ben and Caloy have the same first game, so the lower jersey is named.
+  expect warning(screens.after(sheets, ["\r{down}{down}"]))
+    == "* May be the same player as Caloy, who first wore jersey 4 on 2026-11-01, or as 1 more."
+  expect warning(screens.after(sheets, ["\r"]))
+    == "* May be the same player as Ana, who first wore jersey 4 on 2026-11-03."
+}
+
 test "at 80 by 24, long names and a long list hide neither the warning nor its row" {
   long = "Jose Protasio Rizal Mercado y Alonso Realonda"
   reserves = List.filled_by(15, at => "B{at + 30} Reserve {at}\n").join("")
