@@ -112,8 +112,9 @@ Here Cruz, Lim and Garcia are inferred to have started, and the free throw count
   name, and so is `Jun Reyes #1 scorer`. A line that begins with `#` is always all remark.
 - If two teams meet twice in a day, write `date 2026-11-28 game 2` on the second sheet.
 
-If a sheet can't be read, the program names its file and line, and doesn't start. If its plays don't
-show five players for a stretch, or contradict each other, that play is set aside as unknown.
+If a sheet can't be read, the program names its file and any line at fault, and doesn't start. If
+its plays don't show five players for a stretch, or contradict each other, that play is set aside as
+unknown.
 
 ### What a scorer has to watch for
 - Write every substitution. A sheet is trusted when no line contradicts it, even after a fifth foul.
@@ -132,7 +133,7 @@ show five players for a stretch, or contradict each other, that play is set asid
 - A play counts in the stretch where it happened. A free throw counts in that of the other team's
   latest foul of its kind at that time.
 - A stretch holds just the plays that count in it, each once and in the sheet's order, even those
-  that score nothing. A lineup with no time and no points isn't a stretch, so its fouls are in none.
+  that score nothing. A lineup with no time and no points may be left out, and its fouls with it.
 - If a period's plays are true, a stretch's players were on the court for each of its seconds and
   plays, even if it has no plays, and the period isn't called a conflict. "True" includes that no
   substitution is missing, though any may have a `?`.
@@ -166,8 +167,8 @@ They don't rule out a crash, or a program that refuses every sheet or sets every
 - That a remark changes nothing. A sample is read with a random one on every line.
 - Who is marked as maybe one player, and what the warning says. It's compared with a plain search of
   random leagues.
-- That the plays page lists its stretch's plays, with the right words, names and running score. Every
-  stretch of random games is opened, with every kind of play and the team on either side.
+- That the plays page lists its stretch's plays, with the right words, names and running score.
+  Every stretch of random games is opened, with every kind of play and the team on either side.
 - The order of the lists, the tie that goes to the lower jersey, the keys and all that's drawn.
 - The built program, on the samples and on a season of 2,000 games.
 
