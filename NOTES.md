@@ -4,18 +4,21 @@
 None.
 
 ## Rules that must always hold
-1. A player's points on, off and unknown add up exactly to my team's total on the sheets. So do the
-   points against, and the minutes.
+1. A player's points on, off, unknown and filtered out add up exactly to my team's total on the
+   sheets. So do the points against, and the minutes.
 2. Free throws count for the five who were on the court at the foul, whoever came in afterward.
 3. The program never guesses. It only puts a player on the court when the sheet shows he was there.
 4. A stretch without five identifiable players counts for no combination, and I can see it and why.
-5. A combination's numbers come from just the stretches that it opens into: those with everyone I
-   chose as on, and nobody I chose as off.
-6. The suggested teammate really played with my combination, and nobody did better with it.
+5. A combination's numbers come from just the stretches that it opens into: the kept parts of those
+   with everyone I chose as on, and nobody I chose as off.
+6. The suggested teammate really played with my combination in kept play, and nobody did better with
+   it there.
 7. No game is counted twice, and no sheet or line is skipped because it couldn't be read.
 8. A sheet that stops before its final score is never counted.
 9. A remark never changes a name or a number.
 10. A warning about names changes no number and no suggestion.
+11. Each second and point of my season is either kept or filtered out, exactly once.
+12. A filter never changes which five a second or a point counts for, or whether it's set aside.
 
 ## Other rules
 - Each game is a plain text file that follows the paper sheet line by line, as README.md describes.
@@ -54,6 +57,17 @@ None.
   five minutes of that ranks ahead of anyone with less, so that one lucky basket doesn't win.
 - Teammates are ranked by the rate as it's shown, to a tenth. A tie goes to more time together, and
   then to the lower jersey. Jerseys go by their number, so 0 and then 00 come before 1.
+- Under a filter, who was on the court is still worked out from the whole period, and the list of
+  players and the warnings about names from every sheet.
+- A stretch is cut down to its kept parts, and a part ends wherever one of the stretch's seconds or
+  plays is left out. A foul or a substitution is such a play too. A part with no time and no points
+  isn't listed.
+- A free throw is in its foul's part, whatever is written between them. So one that's left out ends
+  a part at its foul, and not at its own line.
+- `v` and `s` replace the choice of games, so they can keep a game that was left out. Opponents match
+  whatever their case. Games on one day go by their number, and then by the order they were loaded.
+- The filter on games is on only while a game is left out. The one on periods is on while any is
+  chosen, even one that no game has. A tenth or later period only counts when none is chosen.
 - Two sheets are the same game if they have the same date, game number and teams.
 - A line ends at any of Unicode's line breaks, such as a carriage return on its own.
 - Only the first mistake in each sheet is reported. A missing `final` comes after a mistake on any
