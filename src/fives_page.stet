@@ -3,6 +3,7 @@ import extra/term_ui as ui
 import ./app { App }
 import ./cells { number_column }
 import ./fives { Five }
+import ./shortcuts { Shortcuts }
 
 const columns = [
   cells.text_column("On the court"),
@@ -13,7 +14,7 @@ const columns = [
   number_column(" Per 40"),
 ]
 
-pub fn show(edit app: App, lineups: [Five]) {
+pub fn show(edit app: App, edit keys: Shortcuts, lineups: [Five]) {
   cells.tally_sentence(lineups.size.with_noun("lineup", "lineups"), app.report.matching)
   ui.separator()
   app.screen.row = cells.list("fives", columns, lineups.size, app.screen.row, at => {
@@ -24,5 +25,5 @@ pub fn show(edit app: App, lineups: [Five]) {
 
   selected = lineups.get(app.screen.row) else return
   cells.details(() => ui.text(selected.members.map(member => member.name).join(", ")))
-  if ui.is_pressed(:enter, help: "stretches") { app.open_stretches(selected.choice(), :matching) }
+  if keys.is_pressed(:enter, "stretches") { app.open_stretches(selected.choice(), :matching) }
 }

@@ -8,6 +8,7 @@ import ./choice { Choice, Pick }
 import ./report { Report, Row }
 import ./season { Tally }
 import ./sheet { Sheet }
+import ./shortcuts { Shortcuts }
 import ./teammate
 
 const highlight = Style { color: :cyan, bold: true }
@@ -34,7 +35,7 @@ const spare_columns = [9, 5, 10, 6]
 const name_column = 2
 const name_width = 16
 
-pub fn show(edit app: App) {
+pub fn show(edit app: App, edit keys: Shortcuts) {
   rows = app.report.rows
   best = teammate.best(rows)
   summary(app.report)
@@ -50,18 +51,18 @@ pub fn show(edit app: App) {
     }
 
     season_sums(app.report, row)
-    if ui.is_pressed(:char('o'), help: "on") { app.toggle(row.member.player, :on) }
-    if ui.is_pressed(:char('f'), help: "off") { app.toggle(row.member.player, :off) }
+    if keys.is_pressed(:char('o'), "on") { app.toggle(row.member.player, :on) }
+    if keys.is_pressed(:char('f'), "off") { app.toggle(row.member.player, :off) }
   }
 
-  if best is some(at) and ui.is_pressed(:char('b'), help: "add best") {
+  if best is some(at) and keys.is_pressed(:char('b'), "add best") {
     app.toggle(rows[at].member.player, :on)
   }
 
-  if ui.is_pressed(:char('c'), help: "clear") { app.choose(Choice {}) }
-  if ui.is_pressed(:enter, help: "stretches") { app.open_stretches(app.report.choice, :matching) }
-  if ui.is_pressed(:char('l'), help: "lineups") { app.open_fives() }
-  if ui.is_pressed(:char('a'), help: "set aside") { app.open_stretches(Choice {}, :set_aside) }
+  if keys.is_pressed(:char('c'), "clear") { app.choose(Choice {}) }
+  if keys.is_pressed(:enter, "stretches") { app.open_stretches(app.report.choice, :matching) }
+  if keys.is_pressed(:char('l'), "lineups") { app.open_fives() }
+  if keys.is_pressed(:char('a'), "set aside") { app.open_stretches(Choice {}, :set_aside) }
 }
 
 fn summary(report: Report) {

@@ -5,6 +5,7 @@ import ./app { App, Listing }
 import ./cells { number_column, plain, text_column }
 import ./season { Stint }
 import ./sheet { Member, Player, Sheet }
+import ./shortcuts { Shortcuts }
 
 const columns = [
   text_column("Date"),
@@ -16,7 +17,7 @@ const columns = [
   text_column("On the court"),
 ]
 
-pub fn show(edit app: App, listing: Listing) {
+pub fn show(edit app: App, edit keys: Shortcuts, listing: Listing) {
   stints = app.season.stints
   count = listing.positions.size
   cells.tally_sentence(count.with_noun("stretch", "stretches"), listing.tally)
@@ -29,7 +30,7 @@ pub fn show(edit app: App, listing: Listing) {
   position = listing.positions.get(app.screen.row) else return
   selected = stints[position]
   cells.details(() => who_played(selected, app.sheets[selected.game]))
-  if ui.is_pressed(:enter, help: "plays") { app.open(:plays(selected)) }
+  if keys.is_pressed(:enter, "plays") { app.open(:plays(selected)) }
 }
 
 fn stint_cells(stint: Stint, game: Sheet) -> List<Run> {

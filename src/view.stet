@@ -8,22 +8,24 @@ import ./fives_page
 import ./players_page
 import ./plays_page
 import ./season { Season }
+import ./shortcuts { Shortcuts }
 import ./stretches_page
 
 const team_columns = [cells.wide_column("Team"), cells.number_column("Games")]
 
 pub fn show(edit app: App) {
+  var keys = Shortcuts.new()
   match app.screen.page {
-    :teams => teams_page(edit app)
+    :teams => teams_page(edit app, edit keys)
     :players => {
       title("{app.team.name} › {app.team.games.with_noun("game", "games")}")
       ui.text(describe(app.report.choice, app.season.value), style: cells.strong)
-      players_page.show(edit app)
+      players_page.show(edit app, edit keys)
     }
     :fives(lineups) => {
       title("{app.team.name} › Lineups")
       ui.text(describe(app.report.choice, app.season.value), style: cells.strong)
-      fives_page.show(edit app, lineups)
+      fives_page.show(edit app, edit keys, lineups)
     }
     :stretches(listing) => {
       title("{app.team.name} › Stretches")
@@ -34,7 +36,7 @@ pub fn show(edit app: App) {
       }
 
       ui.text(subject, style: cells.strong)
-      stretches_page.show(edit app, listing)
+      stretches_page.show(edit app, edit keys, listing)
     }
     :plays(stint) => {
       title("{app.team.name} › Plays")
@@ -42,22 +44,22 @@ pub fn show(edit app: App) {
     }
   }
 
-  if app.can_go_back() and ui.is_pressed(:escape, help: "back") { app.go_back() }
-  if ui.is_pressed(:char('q'), help: "quit") { ui.quit() }
-  ui.key_help()
+  if app.can_go_back() and keys.is_pressed(:escape, "back") { app.go_back() }
+  if keys.is_pressed(:char('q'), "quit") { ui.quit() }
+  keys.show()
 }
 
 fn title(text: Str) {
   ui.label("Five on the Floor › {text}", style: Style { color: :cyan, bold: true })
 }
 
-fn teams_page(edit app: App) {
+fn teams_page(edit app: App, edit keys: Shortcuts) {
   title("Choose a team")
   app.screen.row = cells.list("teams", team_columns, app.teams.size, app.screen.row, at => [
     plain(app.teams[at].name),
     plain("{app.teams[at].games}"),
   ])
-  if ui.is_pressed(:enter, help: "open") { app.open_team(app.teams[app.screen.row]) }
+  if keys.is_pressed(:enter, "open") { app.open_team(app.teams[app.screen.row]) }
 }
 
 // Names a combination, as in "On: Jun, Migs · Off: Rey".

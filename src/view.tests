@@ -189,3 +189,14 @@ test "no keys can break the screen, whatever its size" (choices: List<u8>, colum
     expect app.can_go_back() == (app.screen.page is not :teams)
   }
 }
+
+test "a key is never parted from its label, whatever the width" {
+  lines = screen_after(["\r"], width: each(20..100))
+  first = lines.find_where(line => line.starts_with("o on")) else panic("no keys are listed")
+  keys = [
+    "o on", "f off", "b add best", "c clear", "enter stretches", "l lineups", "a set aside",
+    "escape back", "q quit",
+  ]
+  expect lines[first..].join(" ") == keys.join(" ")
+  expect keys.all(key => lines[first..].any(line => line.contains(key)))
+}
