@@ -1,13 +1,15 @@
 // What the coach is looking at. This module knows nothing about how it's drawn.
 import ./alias { Aliases }
 import ./choice { Choice, Group, Pick, is_total }
+import ./filter { Filter }
 import ./fives { Five }
 import ./league { Entry }
+import ./narrow
 import ./report { Report }
 import ./season { Season, Stint, Tally }
 import ./sheet { Player, Sheet }
 
-// One group of the season's stints, as a combination divides them.
+// One group of the kept stints, as a combination divides them.
 pub data Listing { choice: Choice, group: Group, positions: List<Size>, tally: Tally }
 
 pub type Page = teams | players | fives(List<Five>) | stretches(Listing) | plays(Stint)
@@ -20,14 +22,20 @@ pub type App {
   pub readonly teams: List<Entry>,
   pub readonly team: Entry,
   pub readonly season: Frozen<Season>,
+  pub readonly filter: Filter = Filter {},
+  pub readonly kept: Frozen<Season>,  // What the filter leaves of the season.
   pub readonly aliases: Frozen<Map<Player, Aliases>>,
   pub readonly report: Report,
   pub screen: Screen = Screen { page: :teams },
   earlier: List<Screen> = [],  // The screens to go back through.
 }
-  // No numbers are left over from another team or another combination.
+  // No numbers are left over from another team, filter or combination.
   claim identical(@season.value, Season.new(@sheets.value, @team.id))
-  claim @report.is_true_of(@season.value)
+  claim identical(
+    @kept.value,
+    if @filter.is_on() { narrow.kept_of(@season.value, @filter) } else { @season.value },
+  )
+  claim @report.is_true_of(@season.value, @kept.value)
 
   // Nor are any warnings.
   claim identical(@aliases.value, alias.find(@sheets.value, @team.id))
@@ -36,26 +44,20 @@ pub fn App.new(take sheets: List<Sheet>) -> App {
   require not sheets.is_empty()
 
   teams = league.teams(sheets)
-  season = Season.new(sheets, teams[0].id)
-  report = Report.new(season, Choice {})
+  season = Frozen.of(Season.new(sheets, teams[0].id))
+  report = Report.new(season.value, season.value, Choice {})
   aliases = Frozen.of(alias.find(sheets, teams[0].id))
-  App {
-    sheets: Frozen.of(sheets),
-    teams,
-    team: teams[0],
-    season: Frozen.of(season),
-    aliases,
-    report,
-  }
+  App { sheets: Frozen.of(sheets), teams, team: teams[0], season, kept: season, aliases, report }
 }
 
-// Coming back to the same team keeps its combination.
+// Coming back to the same team keeps its combination and its filter.
 pub fn App.open_team(edit self, team: Entry) {
   if team.id != @team.id {
     @team = team
     @season = Frozen.of(Season.new(@sheets.value, team.id))
     @aliases = Frozen.of(alias.find(@sheets.value, team.id))
-    @report = Report.new(@season.value, Choice {})
+    (@filter, @kept) = (Filter {}, @season)
+    @report = Report.new(@season.value, @kept.value, Choice {})
   }
 
   @open(:players)
@@ -68,23 +70,26 @@ pub fn App.toggle(edit self, player: Player, pick: Pick) {
   @choose(choice)
 }
 
-pub fn App.choose(edit self, choice: Choice) { @report = Report.new(@season.value, choice) }
+pub fn App.choose(edit self, choice: Choice) {
+  @report = Report.new(@season.value, @kept.value, choice)
+}
 
-pub fn App.open_fives(edit self) { @open(:fives(fives.within(@season.value, @report.choice))) }
+pub fn App.set_filter(edit self, take filter: Filter) {
+  @kept = if filter.is_on() { Frozen.of(narrow.kept_of(@season.value, filter)) } else { @season }
+  @filter = filter
+  @report = Report.new(@season.value, @kept.value, copy @report.choice)
+}
+
+pub fn App.open_fives(edit self) { @open(:fives(fives.within(@kept.value, @report.choice))) }
 
 pub fn App.open_stretches(edit self, choice: Choice, group: Group) {
   // The page lists just the group's stints, under their total.
   claim @screen.page is :stretches(listing)
-    and listing.positions == choice.positions(@season.stints, group)
-    and is_total(listing.tally, @season.stints, lineup => choice.is_in(lineup, group))
+    and listing.positions == choice.positions(@kept.stints, group)
+    and is_total(listing.tally, @kept.stints, lineup => choice.is_in(lineup, group))
 
-  positions = choice.positions(@season.stints, group)
-  @open(:stretches(Listing {
-    choice,
-    group,
-    positions,
-    tally: choice.tally(@season.stints, group),
-  }))
+  positions = choice.positions(@kept.stints, group)
+  @open(:stretches(Listing { choice, group, positions, tally: choice.tally(@kept.stints, group) }))
 }
 
 pub fn App.open(edit self, take page: Page) {

@@ -5,6 +5,7 @@ import ./alias { Aliases }
 import ./app { App }
 import ./cells { faint, number_column, plain, strong }
 import ./choice { Choice, Pick }
+import ./filter { Filter }
 import ./report { Report, Row }
 import ./season { Tally }
 import ./sheet { Sheet }
@@ -38,7 +39,7 @@ const name_width = 16
 pub fn show(edit app: App, edit keys: Shortcuts) {
   rows = app.report.rows
   best = teammate.best(rows)
-  summary(app.report)
+  summary(app.report, app.filter)
   suggestion(app.report, best)
   ui.separator()
   player_table(edit app, List.filled_by(rows.size, at => {
@@ -50,7 +51,7 @@ pub fn show(edit app: App, edit keys: Shortcuts) {
       alias_warning(aliases, app.sheets.value)
     }
 
-    season_sums(app.report, row)
+    season_sums(app.report, row, app.filter)
     if keys.is_pressed(:char('o'), "on") { app.toggle(row.member.player, :on) }
     if keys.is_pressed(:char('f'), "off") { app.toggle(row.member.player, :off) }
   }
@@ -63,9 +64,18 @@ pub fn show(edit app: App, edit keys: Shortcuts) {
   if keys.is_pressed(:enter, "stretches") { app.open_stretches(app.report.choice, :matching) }
   if keys.is_pressed(:char('l'), "lineups") { app.open_fives() }
   if keys.is_pressed(:char('a'), "set aside") { app.open_stretches(Choice {}, :set_aside) }
+  filter_keys(edit app, edit keys)
 }
 
-fn summary(report: Report) {
+fn filter_keys(edit app: App, edit keys: Shortcuts) {
+  if keys.pressed_digit("periods") is some(number) {
+    app.set_filter(app.filter.toggling_period(number))
+  }
+
+  if keys.is_pressed(:char('x'), "clear filters") { app.set_filter(Filter {}) }
+}
+
+fn summary(report: Report, filter: Filter) {
   summary_line(
     "",
     ["Time", "For", "Against", "+/-", "Per 40"].map(title => Run { text: title, style: faint }),
@@ -74,6 +84,7 @@ fn summary(report: Report) {
   tally_line("This combination", report.matching, strong)
   tally_line("Other lineups", report.other, Style {})
   tally_line("Set aside", report.set_aside, cells.caution)
+  if filter.is_on() { tally_line("Filtered out", report.filtered_out, Style {}) }
   tally_line("Whole season", report.total, Style {})
 }
 
@@ -193,8 +204,7 @@ fn alias_warning(aliases: Aliases, sheets: [Sheet]) {
 }
 
 // Shows how the selected player's season adds up to the team's.
-fn season_sums(report: Report, row: Row) {
-  (on, off, unknown, total) = (row.overall.on, row.overall.off, report.set_aside, report.total)
+fn season_sums(report: Report, row: Row, filter: Filter) {
   ui.row(gap: 2, () => {
     ui.column(width: :at_most(20), () => {
       ui.label(row.member.name, style: strong)
@@ -202,12 +212,14 @@ fn season_sums(report: Report, row: Row) {
     })
 
     ui.column(() => {
-      ui.label("For:     " + sum_text(on.scored, off.scored, unknown.scored, total.scored))
-      ui.label("Against: " + sum_text(on.conceded, off.conceded, unknown.conceded, total.conceded))
+      ui.label("For:     " + sum_text(report, row, filter, tally => tally.scored))
+      ui.label("Against: " + sum_text(report, row, filter, tally => tally.conceded))
     })
   })
 }
 
-fn sum_text(on: Int, off: Int, unknown: Int, total: Int) -> Text {
-  "{on} on + {off} off + {unknown} unknown = {total}"
+fn sum_text(report: Report, row: Row, filter: Filter, points: fn(Tally) -> Int) -> Text {
+  known = "{points(row.overall.on)} on + {points(row.overall.off)} off"
+  rest = if filter.is_on() { " + {points(report.filtered_out)} filtered out" } else { "" }
+  "{known} + {points(report.set_aside)} unknown{rest} = {points(report.total)}"
 }

@@ -3,7 +3,7 @@ import ./choice { Choice, OnOff, Pick, is_total }
 import ./season { Season, Tally }
 import ./sheet { Member }
 
-// `within` divides the rest of the combination by this player, and `overall` the whole season.
+// `within` divides the rest of the combination by this player, and `overall` all that's kept.
 pub data Row { member: Member, pick: Pick?, within: OnOff, overall: OnOff }
 
 pub data Report {
@@ -11,55 +11,62 @@ pub data Report {
   matching: Tally,
   other: Tally,
   set_aside: Tally,
+  filtered_out: Tally,
   total: Tally,
   rows: List<Row>,
 }
 
-pub fn Report.new(whole: Season, choice: Choice) -> Report {
-  claim identical(result.choice, choice) and result.is_true_of(whole)
+// `kept` is what the filters leave of the whole season.
+pub fn Report.new(whole: Season, kept: Season, choice: Choice) -> Report {
+  claim identical(result.choice, choice) and result.is_true_of(whole, kept)
 
-  stints = whole.stints
+  stints = kept.stints
+  total = season.total(whole.stints)
   Report {
     choice,
     matching: choice.tally(stints, :matching),
     other: choice.tally(stints, :other),
     set_aside: choice.tally(stints, :set_aside),
-    total: season.total(stints),
-    rows: whole.players.map(member => row_of(member, whole, choice)),
+    filtered_out: total.minus(season.total(stints)),
+    total,
+    rows: kept.players.map(member => row_of(member, kept, choice)),
   }
 }
 
-fn row_of(member: Member, whole: Season, choice: Choice) -> Row {
-  claim result.member == member and result.is_true_of(whole, choice)
+fn row_of(member: Member, kept: Season, choice: Choice) -> Row {
+  claim result.member == member and result.is_true_of(kept, choice)
 
   Row {
     member,
     pick: choice.picks.get(member.player),
-    within: choice.on_and_off(whole.stints, member.player),
-    overall: Choice {}.on_and_off(whole.stints, member.player),
+    within: choice.on_and_off(kept.stints, member.player),
+    overall: Choice {}.on_and_off(kept.stints, member.player),
   }
 }
 
 // Whether each number is the sum of the stints that it stands for, and each player has his row.
-pub spec fn Report.is_true_of(self, whole: Season) -> Bool {
-  is_total(@matching, whole.stints, lineup => @choice.is_in(lineup, :matching))
-    and is_total(@other, whole.stints, lineup => @choice.is_in(lineup, :other))
-    and is_total(@set_aside, whole.stints, lineup => @choice.is_in(lineup, :set_aside))
+pub spec fn Report.is_true_of(self, whole: Season, kept: Season) -> Bool {
+  is_total(@matching, kept.stints, lineup => @choice.is_in(lineup, :matching))
+    and is_total(@other, kept.stints, lineup => @choice.is_in(lineup, :other))
+    and is_total(@set_aside, kept.stints, lineup => @choice.is_in(lineup, :set_aside))
     and is_total(@total, whole.stints, _ => true)
-    and @rows.size == whole.players.size
+    and @filtered_out.seconds == @total.seconds - kept.stints.sum(stint => stint.tally.seconds)
+    and @filtered_out.scored == @total.scored - kept.stints.sum(stint => stint.tally.scored)
+    and @filtered_out.conceded == @total.conceded - kept.stints.sum(stint => stint.tally.conceded)
+    and @rows.size == kept.players.size
     and every at, row in @rows {
-      row.member == whole.players[at] and row.is_true_of(whole, @choice)
+      row.member == kept.players[at] and row.is_true_of(kept, @choice)
     }
 }
 
-spec fn Row.is_true_of(self, whole: Season, choice: Choice) -> Bool {
+spec fn Row.is_true_of(self, kept: Season, choice: Choice) -> Bool {
   player = @member.player
   @pick == choice.picks.get(player)
-    and choice.divides(@within, whole.stints, player)
-    and is_total(@overall.on, whole.stints, lineup => lineup is :five(five) and five.has(player))
+    and choice.divides(@within, kept.stints, player)
+    and is_total(@overall.on, kept.stints, lineup => lineup is :five(five) and five.has(player))
     and is_total(
       @overall.off,
-      whole.stints,
+      kept.stints,
       lineup => lineup is :five(five) and not five.has(player),
     )
 }

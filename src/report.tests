@@ -28,6 +28,8 @@ fn season_of(games: [Game]) -> Season {
   Season.new(games.map(game => game.sheet()) + [reader.read(without_us)], TeamId.named("Suns"))
 }
 
+fn unfiltered(whole: Season, choice: Choice) -> Report { Report.new(whole, whole, choice) }
+
 fn Report.row(self, player: Int) -> Row {
   @rows.first_where(row => row.member.name == "#{player}") else panic("he has no row")
 }
@@ -37,7 +39,7 @@ test "with the starters listed, every number is the true one" (events: List<Even
   var choice = Choice {}
   choice.set(fixtures.player(1), :on)
   choice.set(fixtures.player(2), :off)
-  report = Report.new(season_of(games), choice)
+  report = unfiltered(season_of(games), choice)
   expect report.set_aside == Tally {} and report.total == truth(games, [], [])
   expect report.matching == truth(games, [1], [2])
   expect plus(report.matching, report.other) == report.total
@@ -51,7 +53,7 @@ test "with the starters listed, every number is the true one" (events: List<Even
 
 test "without them, nobody gets more than is true, and the rest is unknown" (events: List<Event>) {
   games = [simulated.game(events.first_items(60), Scorer { lists_starters: false }, each(Side.all))]
-  report = Report.new(season_of(games), Choice {})
+  report = unfiltered(season_of(games), Choice {})
   for player in 1..=8 {
     found = report.row(player).overall
     expect is_at_most(found.on, truth(games, [player], []))
@@ -74,7 +76,7 @@ test "any combination has its true lineups and best teammate" (seed: u64, picks:
   off = chosen.keys().filter(player => chosen[player] is :off).map(player => Int(player))
   var choice = Choice {}
   for player, pick in chosen { choice.set(fixtures.player(player), pick) }
-  report = Report.new(whole, choice)
+  report = unfiltered(whole, choice)
   expect report.matching == truth(games, on, off) and report.total == truth(games, [], [])
 
   var sum = Tally {}
@@ -122,7 +124,7 @@ test "a missing substitution sets aside its own period, once a line shows it" (s
 test "the worst sheets still add up, and spoil no other period" (seed: u64, lists_starters: Bool) {
   games = simulated.games(seed, Scorer { lists_starters, unnamed: 20, missed: 10 })
   whole = season_of(games)
-  report = Report.new(whole, Choice {})
+  report = unfiltered(whole, Choice {})
   for row in report.rows {
     expect plus(plus(row.overall.on, row.overall.off), report.set_aside) == truth(games, [], [])
   }

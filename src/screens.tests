@@ -4,6 +4,7 @@ import ./app { App }
 import ./sheet { Sheet }
 import ./view
 
+pub const up = "\x1b[A"
 pub const down = "\x1b[B"
 pub const escape = "\x1b"
 

@@ -6,6 +6,14 @@ pub data Tally { seconds: Int = 0, scored: Int = 0, conceded: Int = 0 }
 
 pub fn Tally.margin(self) -> Int { @scored - @conceded }
 
+pub fn Tally.minus(self, part: Tally) -> Tally {
+  Tally {
+    seconds: @seconds - part.seconds,
+    scored: @scored - part.scored,
+    conceded: @conceded - part.conceded,
+  }
+}
+
 // The margin per 40 minutes, in tenths of a point. It's none if no time was played.
 pub fn Tally.rate(self) -> Int? {
   // It's within half a tenth of the exact rate.

@@ -18,6 +18,16 @@ pub fn Shortcuts.is_pressed(edit self, key: Key, label: Str) -> Bool {
   ui.is_pressed(key)
 }
 
+// Lists the keys 1 to 9 as one, and returns the number on the one that was pressed.
+pub fn Shortcuts.pressed_digit(edit self, label: Str) -> Int? {
+  @listed.push(Shortcut { name: "1-9", label })
+  for digit in 1..=9 {
+    if ui.is_pressed(:char(Char(u8('0') + u8(digit)))) { return digit }
+  }
+
+  none
+}
+
 pub fn Shortcuts.show(self) {
   ui.with_size(height: :fit, (width, _) => {
     for line in @lines_within(width) { ui.styled_text(line, wraps: false) }

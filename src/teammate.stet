@@ -37,18 +37,18 @@ fn rank(together: Tally) -> (Bool, Int, Int) {
   (not is_small_sample(together), rate, together.seconds)
 }
 
-// Going by the season's stretches, the suggested teammate played with the combination, and nobody
+// Going by the kept stretches, the suggested teammate played with the combination, and nobody
 // did better with it. If there's no suggestion, nobody else played with it.
-pub proof fn suggestion_is_true(shown: Report, whole: Season) {
-  require shown.is_true_of(whole)
+pub proof fn suggestion_is_true(shown: Report, whole: Season, kept: Season) {
+  require shown.is_true_of(whole, kept)
   claim if best(shown.rows) is some(at) {
     shown.rows[at].within.on.seconds > 0
-      and is_together(shown.rows[at].within.on, whole.players[at], shown.choice, whole)
+      and is_together(shown.rows[at].within.on, kept.players[at], shown.choice, kept)
   }
 
-  claim every position, rival in whole.players {
+  claim every position, rival in kept.players {
     every his: Tally {
-      if best(shown.rows) returns suggested and is_together(his, rival, shown.choice, whole) {
+      if best(shown.rows) returns suggested and is_together(his, rival, shown.choice, kept) {
         if suggested is some(at) {
           not did_better(his, shown.rows[at].within.on)
         } else {
@@ -62,9 +62,9 @@ pub proof fn suggestion_is_true(shown: Report, whole: Season) {
 }
 
 // Whether a tally is all that an unchosen player did on the court with the combination.
-spec fn is_together(tally: Tally, member: Member, chosen: Choice, whole: Season) -> Bool {
+spec fn is_together(tally: Tally, member: Member, chosen: Choice, kept: Season) -> Bool {
   not chosen.picks.has(member.player)
-    and is_total(tally, whole.stints, lineup => chosen.is_met_with(lineup, member.player, :on))
+    and is_total(tally, kept.stints, lineup => chosen.is_met_with(lineup, member.player, :on))
 }
 
 spec fn did_better(rival: Tally, chosen: Tally) -> Bool {

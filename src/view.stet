@@ -19,12 +19,12 @@ pub fn show(edit app: App) {
     :teams => teams_page(edit app, edit keys)
     :players => {
       title("{app.team.name} › {app.team.games.with_noun("game", "games")}")
-      ui.text(describe(app.report.choice, app.season.value), style: cells.strong)
+      heading(describe(app.report.choice, app.season.value), app)
       players_page.show(edit app, edit keys)
     }
     :fives(lineups) => {
       title("{app.team.name} › Lineups")
-      ui.text(describe(app.report.choice, app.season.value), style: cells.strong)
+      heading(describe(app.report.choice, app.season.value), app)
       fives_page.show(edit app, edit keys, lineups)
     }
     :stretches(listing) => {
@@ -35,7 +35,7 @@ pub fn show(edit app: App) {
         describe(listing.choice, app.season.value)
       }
 
-      ui.text(subject, style: cells.strong)
+      heading(subject, app)
       stretches_page.show(edit app, edit keys, listing)
     }
     :plays(stint) => {
@@ -51,6 +51,14 @@ pub fn show(edit app: App) {
 
 fn title(text: Str) {
   ui.label("Five on the Floor › {text}", style: Style { color: :cyan, bold: true })
+}
+
+// Says whose numbers are on the page, and which filters are on.
+fn heading(subject: Str, app: App) {
+  ui.text(subject, style: cells.strong)
+  if app.filter.is_on() {
+    ui.text(app.filter.describe(), style: Style { color: :magenta })
+  }
 }
 
 fn teams_page(edit app: App, edit keys: Shortcuts) {
