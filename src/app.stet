@@ -33,7 +33,11 @@ pub type App {
   claim identical(@season.value, Season.new(@sheets.value, @team.id))
   claim identical(
     @kept.value,
-    if @filter.is_on() { narrow.kept_of(@season.value, @filter) } else { @season.value },
+    if @filter.is_on() {
+      narrow.kept_of(@season.value, @sheets.value, @filter)
+    } else {
+      @season.value
+    },
   )
   claim @report.is_true_of(@season.value, @kept.value)
 
@@ -75,7 +79,12 @@ pub fn App.choose(edit self, choice: Choice) {
 }
 
 pub fn App.set_filter(edit self, take filter: Filter) {
-  @kept = if filter.is_on() { Frozen.of(narrow.kept_of(@season.value, filter)) } else { @season }
+  @kept = if filter.is_on() {
+    Frozen.of(narrow.kept_of(@season.value, @sheets.value, filter))
+  } else {
+    @season
+  }
+
   @filter = filter
   @report = Report.new(@season.value, @kept.value, copy @report.choice)
 }

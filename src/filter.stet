@@ -1,7 +1,15 @@
 // Which of a season's play the coach wants to look at.
+import ./sheet { Seconds }
+
+// The end of each period, from when the clock shows `start`. No period is longer than 99:59.
+pub table Window | start: Seconds {
+  whole          | 99 * 60 + 59
+  last_five      | 5 * 60
+  last_two       | 2 * 60
+}
 
 // `periods` has the numbers that the sheets give, which start at 1.
-pub data Filter { periods: Set<Int> = Set() }
+pub data Filter { periods: Set<Int> = Set(), window: Window = :whole }
 
 pub fn Filter.is_on(self) -> Bool { self != Filter {} }
 
@@ -16,8 +24,18 @@ pub fn Filter.toggling_period(take self, number: Int) -> Filter {
   self
 }
 
-// Names the filters that are on, as in "periods 3, 4".
+pub fn Filter.stepping_window(self) -> Filter {
+  Filter { ..self, window: Window.all[(Int(@window) + 1) % Window.all.size] }
+}
+
+// Names the filters that are on, as in "periods 3, 4 · last 5:00".
 pub fn Filter.describe(self) -> Text {
-  numbers = @periods.keys().sorted().map(number => "{number}")
-  "{if numbers.size == 1 { "period" } else { "periods" }} {numbers.join(", ")}"
+  var names = List<Text>()
+  if not @periods.is_empty() {
+    numbers = @periods.keys().sorted().map(number => "{number}").join(", ")
+    names.push(if @periods.size == 1 { "period {numbers}" } else { "periods {numbers}" })
+  }
+
+  if @window is not :whole { names.push("last {sheet.clock_text(@window.start)}") }
+  names.join(" · ")
 }

@@ -9,6 +9,9 @@ fn numbers(lines: [Text], title: Str) -> Text? {
   (try lines.filter_map(line => line.strip_prefix(title)).first()).words().list()[..3].join(" ")
 }
 
+// Returns the rows on a page of stretches.
+fn stretches(lines: [Text]) -> List<Text> { lines.filter(line => line.starts_with("2026-")) }
+
 test "a period is chosen by its number, and taken back the same way" {
   lines = suns_after(["3"])
   expect lines[1..3] == ["Any five players", "period 3"]
@@ -47,4 +50,24 @@ test "x clears just the filters, and c just the players" {
 test "the filters are kept for their own team, and cleared by another" {
   expect suns_after(["34", escape, "\r"]) == suns_after(["34"])
   expect suns_after(["34", escape, down + "\r", escape, screens.up + "\r"]) == suns_after([])
+}
+
+test "t steps through the last 5:00, the last 2:00 and the whole period" {
+  expect suns_after(["t"])[2] == "last 5:00" and suns_after(["tt"])[2] == "last 2:00"
+  expect numbers(suns_after(["t"]), "Filtered out")?.cut(' ').0 == "60:00"
+  expect suns_after(["ttt"]) == suns_after([]) and suns_after(["tx"]) == suns_after([])
+}
+
+test "the last 2:00 of a period cuts its stretches, which are set aside as before" {
+  lines = suns_after(["3tt"])
+  expect lines[2] == "period 3 · last 2:00"
+  expect numbers(lines, "This combination") == "4:00 4 7"
+  expect lines.has("Best to add: Benjie Ocampo, +22.9 per 40 over 1:45 (a small sample)")
+
+  listed = stretches(suns_after(["3tt\r"]))
+  expect listed.size == 6 and listed[0] == "2026-11-07 Tondo Tides 3 2:00 to 1:45 0-1 -1 0 5 7 9 23"
+  expect stretches(suns_after(["3tta"])) == [
+    "2026-11-14 Quiapo Bakers 3 2:00 to 1:25 2-3 -1 conflict, line 116",
+    "2026-11-14 Quiapo Bakers 3 1:25 to 0:00 3-4 -1 conflict, line 116",
+  ]
 }

@@ -72,6 +72,7 @@ fn filter_keys(edit app: App, edit keys: Shortcuts) {
     app.set_filter(app.filter.toggling_period(number))
   }
 
+  if keys.is_pressed(:char('t'), "clock") { app.set_filter(app.filter.stepping_window()) }
   if keys.is_pressed(:char('x'), "clear filters") { app.set_filter(Filter {}) }
 }
 

@@ -27,6 +27,14 @@ pub fn Tally.rate(self) -> Int? {
 // A stretch, with its numbers and its place in the season. `game` is a position among the sheets.
 pub data Stint { game: Size, period: Size, stretch: Stretch, tally: Tally }
 
+pub fn tally_of(played: Stretch) -> Tally {
+  Tally {
+    seconds: played.seconds(),
+    scored: played.points(played.side),
+    conceded: played.points(played.side.other()),
+  }
+}
+
 pub fn total(stints: [Stint]) -> Tally {
   Tally {
     seconds: stints.sum(stint => stint.tally.seconds),
@@ -77,16 +85,8 @@ fn stints_of(period: Period, side: Side, game: Size, at: Size) -> List<Stint> {
     stint.game == game and stint.period == at and is_part_of(stint, period, side)
   }
 
-  stretch.cut(period, side).map(each => Stint {
-    game,
-    period: at,
-    stretch: each,
-    tally: Tally {
-      seconds: each.seconds(),
-      scored: each.points(side),
-      conceded: each.points(side.other()),
-    },
-  })
+  stretch.cut(period, side)
+    .map(each => Stint { game, period: at, stretch: each, tally: tally_of(each) })
 }
 
 // Each player has the name and the jersey from the last sheet that lists him.

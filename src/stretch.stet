@@ -5,7 +5,8 @@ import ./sheet { Member, Period, Play, Player, Seconds, Side }
 
 // It covers the period's moments from `first` to `last`, where moment n is the one just before play
 // n. `credits` has the plays of both teams that count here. That includes the free throws for a
-// foul in this stretch, even if they were shot after it ended.
+// foul in this stretch, even if they were shot after it ended. A filter cuts a stretch into parts,
+// which are stretches too.
 pub data Stretch {
   side: Side,
   first: Size,
@@ -118,7 +119,7 @@ pub fn cut(period: Period, side: Side) -> List<Stretch> {
 }
 
 // Substitutions that are made together leave lineups between them that never played.
-fn Stretch.is_empty(self) -> Bool { @seconds() == 0 and @points(:a) == 0 and @points(:b) == 0 }
+pub fn Stretch.is_empty(self) -> Bool { @seconds() == 0 and @points(:a) == 0 and @points(:b) == 0 }
 
 // Nobody is given a second that he spent on the bench.
 pub proof fn every_second_is_true(
