@@ -8,14 +8,28 @@ pub table Window | start: Seconds {
   last_two       | 2 * 60
 }
 
+// How far apart the teams may be.
+pub table Gap | points: Int? {
+  any_score   | none
+  within_15   | 15
+  within_10   | 10
+  within_5    | 5
+}
+
 // `periods` has the numbers that the sheets give, which start at 1.
-pub data Filter { periods: Set<Int> = Set(), window: Window = :whole }
+pub data Filter { periods: Set<Int> = Set(), window: Window = :whole, gap: Gap = :any_score }
 
 pub fn Filter.is_on(self) -> Bool { self != Filter {} }
 
 // `period` is a position in its game.
 pub fn Filter.keeps_period(self, period: Size) -> Bool {
   @periods.is_empty() or @periods.has(period + 1)
+}
+
+// `lead` is how far either team is ahead, and is negative if it's behind.
+pub fn Filter.keeps_lead(self, lead: Int) -> Bool {
+  points = @gap.points else return true
+  -points <= lead <= points
 }
 
 // Chooses a period, or takes it back.
@@ -28,7 +42,11 @@ pub fn Filter.stepping_window(self) -> Filter {
   Filter { ..self, window: Window.all[(Int(@window) + 1) % Window.all.size] }
 }
 
-// Names the filters that are on, as in "periods 3, 4 · last 5:00".
+pub fn Filter.stepping_gap(self) -> Filter {
+  Filter { ..self, gap: Gap.all[(Int(@gap) + 1) % Gap.all.size] }
+}
+
+// Names the filters that are on, as in "periods 3, 4 · last 5:00 · within 10".
 pub fn Filter.describe(self) -> Text {
   var names = List<Text>()
   if not @periods.is_empty() {
@@ -37,5 +55,6 @@ pub fn Filter.describe(self) -> Text {
   }
 
   if @window is not :whole { names.push("last {sheet.clock_text(@window.start)}") }
+  if @gap.points is some(points) { names.push("within {points}") }
   names.join(" · ")
 }

@@ -1,5 +1,6 @@
 // Sets the filters by their keys, and reads the pages. The Suns are the samples' first team.
 import ./fixtures { samples }
+import ./reader
 import ./screens { down, escape }
 
 fn suns_after(groups: [Str]) -> List<Text> { screens.after(samples(), ["\r"] + groups) }
@@ -69,5 +70,107 @@ test "the last 2:00 of a period cuts its stretches, which are set aside as befor
   expect stretches(suns_after(["3tta"])) == [
     "2026-11-14 Quiapo Bakers 3 2:00 to 1:25 2-3 -1 conflict, line 116",
     "2026-11-14 Quiapo Bakers 3 1:25 to 0:00 3-4 -1 conflict, line 116",
+  ]
+}
+
+test "m steps through within 15, 10 and 5 points, and any score" {
+  expect ["m", "mm", "mmm"].map(keys => suns_after([keys])[2])
+    == ["within 15", "within 10", "within 5"]
+  expect suns_after(["mmmm"]) == suns_after([]) and suns_after(["mx"]) == suns_after([])
+}
+
+test "within 10 points, every number comes from the close play" {
+  lines = suns_after(["mm{down}"])
+  expect numbers(lines, "This combination") == "52:44 106 63"
+  expect numbers(lines, "Set aside") == "0:00 0 0"
+  expect numbers(lines, "Filtered out") == "67:16 111 97"
+  expect numbers(lines, "Whole season") == "120:00 217 160"
+  expect lines.any(line => line.starts_with("23 Benjie Ocampo 12:47 23-11"))
+  expect lines.has("Best to add: Jun Reyes, +45.9 per 40 over 31:24")
+  expect lines.has("Jun Reyes For: 70 on + 36 off + 0 unknown + 111 filtered out = 217")
+  expect suns_after(["mm\r"])[3] == "33 stretches: 52:44 played, 106 for, 63 against, +43"
+}
+
+test "if nothing is kept, everyone is listed with zeros and nobody is suggested" {
+  lines = suns_after(["4mmm"])
+  for title in ["This combination", "Other lineups", "Set aside"] {
+    expect numbers(lines, title) == "0:00 0 0"
+  }
+
+  expect numbers(lines, "Filtered out") == "120:00 217 160"
+  expect numbers(lines, "Whole season") == "120:00 217 160"
+  expect lines.count(line => line.ends_with("0:00 0-0 0 – 0:00 0-0 0 –")) == 9
+  expect lines.has("This combination has no time on the court.")
+  expect suns_after(["4mmmb"]) == lines
+  expect suns_after(["4mmm\r\r"])[3] == "0 stretches: 0:00 played, 0 for, 0 against, 0"
+}
+
+const close_game = """
+  date 2026-12-05
+  team A Suns
+  A1
+  A2
+  A3
+  A4
+  A5
+  A6
+  team B Tides
+  B1
+  period 1 10:00
+  starters A1 A2 A3 A4 A5
+  9:00 A1 three
+  8:00 A2 two
+  7:00 B1 foul
+  7:00 A6 for A5
+  7:00 A1 ft made
+  7:00 A1 ft made
+  6:00 A6 foul
+  6:00 B1 ft made
+  6:00 B1 ft made
+  6:00 B1 ft made
+  4:00 A2 three
+  3:00 B1 two
+  2:00 A6 two
+  period 2 5:00
+  starters A1 A2 A3 A4 A5
+  4:00 B1 three
+  final 12-8
+  """
+
+fn close_game_after(keys: Str) -> List<Text> {
+  screens.after([reader.read(close_game)], ["\r", keys])
+}
+
+test "a stretch is cut wherever the game stops being close" {
+  lines = close_game_after("mmm")
+  expect numbers(lines, "This combination") == "10:00 12 0"
+  expect numbers(lines, "Filtered out") == "5:00 0 8"
+  expect stretches(close_game_after("mmm\r")) == [
+    "2026-12-05 Tides 1 10:00 to 7:00 7-0 +7 1 2 3 4 5",
+    "2026-12-05 Tides 1 6:00 to 4:00 3-0 +3 1 2 3 4 6",
+    "2026-12-05 Tides 1 3:00 to 2:00 2-0 +2 1 2 3 4 6",
+    "2026-12-05 Tides 2 4:00 to 0:00 0-0 0 1 2 3 4 5",
+  ]
+}
+
+test "a part opens into just its own plays, and a free throw goes with its foul" {
+  expect close_game_after("mmm\r\r")[6..] == [
+    "13 9:00 Suns #1 scores three 3-0",
+    "14 8:00 Suns #2 scores two 5-0",
+    "15 7:00 Tides #1 fouls",
+    "16 7:00 Suns #6 in for #5",
+    "17 7:00 Suns #1 free throw made (counts at the foul) 6-0",
+    "18 7:00 Suns #1 free throw made (counts at the foul) 7-0",
+    "escape back q quit",
+  ]
+  expect close_game_after("mmm\r{down}\r")[6..]
+    == ["23 4:00 Suns #2 scores three 3-0", "escape back q quit"]
+}
+
+test "the clock and the score apply together" {
+  expect numbers(close_game_after("mmmtt"), "Filtered out") == "13:00 10 8"
+  expect stretches(close_game_after("mmmtt\r")) == [
+    "2026-12-05 Tides 1 2:00 to 2:00 2-0 +2 1 2 3 4 6",
+    "2026-12-05 Tides 2 2:00 to 0:00 0-0 0 1 2 3 4 5",
   ]
 }

@@ -32,3 +32,33 @@ test "the five are still inferred from the plays that are left out" {
   early = "period 1 10:00, 9:00 A1 two, 9:00 A2 foul, 8:00 A3 foul, 7:00 A4 foul, 6:00 A5 two"
   expect parts(early, last_five) == ["5:00-0:00 12345 0-0"]
 }
+
+const within_5 = Filter { gap: :within_5 }
+
+test "ahead or behind, exactly 5 is within 5" {
+  expect parts(tip_off + "9:00 A1 three, 8:00 A1 two, 7:00 A1 two", within_5)
+    == ["10:00-7:00 12345 7-0"]
+  expect parts(tip_off + "9:00 B1 three, 8:00 B1 two, 7:00 B1 two", within_5)
+    == ["10:00-7:00 12345 0-7"]
+}
+
+test "the score runs on through play that's set aside or filtered out" {
+  game = "period 1 10:00, 9:00 A1 three, 8:00 A1 three, period 2 10:00, starters A1 A2 A3 A4 A5, 4:00 B1 two"
+  expect parts(game, Filter { ..within_5, periods: Set.of([2]) }) == ["4:00-0:00 12345 0-0"]
+}
+
+test "a play that's left out ends a part, even if no second is" {
+  expect parts(tip_off + "9:00 A1 three, 8:00 A1 three, 8:00 B1 two", within_5)
+    == ["10:00-8:00 12345 6-0", "8:00-0:00 12345 0-0"]
+}
+
+test "a score that's only reached between free throws ends no part" {
+  fouls = "7:00 B1 foul, 7:00 A1 technical, 7:00 A1 ft made, 7:00 B1 technical ft made"
+  expect parts(tip_off + "9:00 A1 three, 8:00 A1 two," + fouls, within_5)
+    == ["10:00-0:00 12345 6-1"]
+}
+
+test "a free throw is in its foul's part, whatever is left out between them" {
+  foul = "7:00 B1 foul, 7:00 A1 ft made, 7:00 B6 for B1, 7:00 A1 ft made"
+  expect parts(tip_off + "9:00 A1 three, 8:00 A1 two," + foul, within_5) == ["10:00-7:00 12345 7-0"]
+}

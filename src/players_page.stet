@@ -41,7 +41,7 @@ pub fn show(edit app: App, edit keys: Shortcuts) {
   best = teammate.best(rows)
   summary(app.report, app.filter)
   suggestion(app.report, best)
-  ui.separator()
+  if not app.filter.is_on() { ui.separator() }  // A filter's rows leave the players short of room.
   player_table(edit app, List.filled_by(rows.size, at => {
     player_cells(rows[at], best == at, app.aliases.value.has(rows[at].member.player))
   }))
@@ -73,6 +73,7 @@ fn filter_keys(edit app: App, edit keys: Shortcuts) {
   }
 
   if keys.is_pressed(:char('t'), "clock") { app.set_filter(app.filter.stepping_window()) }
+  if keys.is_pressed(:char('m'), "score") { app.set_filter(app.filter.stepping_gap()) }
   if keys.is_pressed(:char('x'), "clear filters") { app.set_filter(Filter {}) }
 }
 
