@@ -174,3 +174,13 @@ test "the clock and the score apply together" {
     "2026-12-05 Tides 2 2:00 to 0:00 0-0 0 1 2 3 4 5",
   ]
 }
+
+test "a free throw still says that it counts at the foul, if the substitution is left out" {
+  moved =
+    close_game.replace("7:00 A6 for A5\n7:00 A1 ft made\n", "7:00 A1 ft made\n7:00 A6 for A5\n")
+  expect screens.after([reader.read(moved)], ["\rmmm\r\r"])[8..11] == [
+    "15 7:00 Tides #1 fouls",
+    "16 7:00 Suns #1 free throw made 6-0",
+    "18 7:00 Suns #1 free throw made (counts at the foul) 7-0",
+  ]
+}

@@ -28,12 +28,17 @@ pub fn show(edit app: App, stint: Stint) {
 
 fn play_rows(stint: Stint, game: Sheet) -> List<List<Run>> {
   side = stint.stretch.side
-  var rows = List<List<Run>>(), scored = 0, conceded = 0, has_ended = false
+
+  // The substitution is looked up on the sheet, since a filter may have left it out.
+  later = game.periods[stint.period].plays[stint.stretch.last..]
+  last_line = later.first_where(play => play.changes_lineup(side))?.line
+  var rows = List<List<Run>>(), scored = 0, conceded = 0
   for credit in stint.stretch.credits {
     play = credit.play
     if play.action is :start { continue }  // The five are already named above the list.
     team = game.team(play.side)
     style = if play.side == side { Style {} } else { cells.faint }
+    has_ended = last_line is some(line) and play.line > line
     note = if has_ended { " (counts at the foul)" } else { "" }
     scored += play.points_for(side)
     conceded += play.points_for(side.other())
@@ -44,8 +49,6 @@ fn play_rows(stint: Stint, game: Sheet) -> List<List<Run>> {
       Run { text: describe(play, team) + note, style },
       plain(if play.points_for(play.side) > 0 { "{scored}-{conceded}" } else { "" }),
     ])
-
-    if play.changes_lineup(side) { has_ended = true }
   }
 
   rows
