@@ -3,16 +3,52 @@ import ./alias { Aliases }
 import ./choice { Choice, Group, Pick, is_total }
 import ./filter { Filter }
 import ./fives { Five }
+import ./games { Game }
 import ./league { Entry }
 import ./narrow
 import ./report { Report }
 import ./season { Season, Stint, Tally }
 import ./sheet { Player, Sheet }
 
-// One group of the kept stints, as a combination divides them.
-pub data Listing { choice: Choice, group: Group, positions: List<Size>, tally: Tally }
+// One group of the stints in `source`, as a combination divides them. If they're from just one
+// game, `game` is its position among the sheets.
+pub data Listing {
+  source: Frozen<Season>,
+  game: Size?,
+  choice: Choice,
+  group: Group,
+  positions: List<Size>,
+  tally: Tally,
+}
 
-pub type Page = teams | players | fives(List<Five>) | stretches(Listing) | plays(Stint)
+fn Listing.new(source: Frozen<Season>, choice: Choice, group: Group, game: Size?) -> Listing {
+  claim result.lists(source.stints, choice, group)
+
+  Listing {
+    source,
+    game,
+    choice,
+    group,
+    positions: choice.positions(source.stints, group),
+    tally: choice.tally(source.stints, group),
+  }
+}
+
+// Whether the page lists just the group's stints, under their total.
+spec fn Listing.lists(self, stints: [Stint], choice: Choice, group: Group) -> Bool {
+  identical(@source.stints, stints)
+    and @positions
+      == range_list(0, stints.size).filter(at => choice.is_in(stints[at].stretch.lineup, group))
+    and is_total(@tally, stints, lineup => choice.is_in(lineup, group))
+}
+
+pub type Page =
+  | teams
+  | players
+  | games(List<Game>)
+  | fives(List<Five>)
+  | stretches(Listing)
+  | plays(Stint)
 
 pub data Screen { page: Page, row: Size = 0 }
 
@@ -91,14 +127,23 @@ pub fn App.set_filter(edit self, take filter: Filter) {
 
 pub fn App.open_fives(edit self) { @open(:fives(fives.within(@kept.value, @report.choice))) }
 
-pub fn App.open_stretches(edit self, choice: Choice, group: Group) {
-  // The page lists just the group's stints, under their total.
-  claim @screen.page is :stretches(listing)
-    and listing.positions == choice.positions(@kept.stints, group)
-    and is_total(listing.tally, @kept.stints, lineup => choice.is_in(lineup, group))
+pub fn App.open_games(edit self) { @open(:games(@games())) }
 
-  positions = choice.positions(@kept.stints, group)
-  @open(:stretches(Listing { choice, group, positions, tally: choice.tally(@kept.stints, group) }))
+fn App.games(self) -> List<Game> {
+  games.of_team(@team.id, @season.value, @sheets.value, @filter, @report.choice)
+}
+
+pub fn App.open_stretches(edit self, choice: Choice, group: Group) {
+  claim @screen.page is :stretches(listing) and listing.lists(@kept.stints, choice, group)
+
+  @open(:stretches(Listing.new(@kept, choice, group, none)))
+}
+
+// Opens the combination's stretches in one game.
+pub fn App.open_game(edit self, game: Size) {
+  stints = narrow.kept_in_game(@season.value, @sheets.value, @filter, game)
+  source = Frozen.of(Season { players: @season.players, stints })
+  @open(:stretches(Listing.new(source, @report.choice, :matching, game)))
 }
 
 pub fn App.open(edit self, take page: Page) {

@@ -13,6 +13,10 @@ pub fn kept_of(whole: Season, sheets: [Sheet], filter: Filter) -> Season {
   }
 }
 
+pub fn kept_in_game(whole: Season, sheets: [Sheet], filter: Filter, game: Size) -> List<Stint> {
+  whole.stints_of_game(game).flat_map(stint => kept_in(stint, sheets[game], filter))
+}
+
 fn kept_in(stint: Stint, game: Sheet, filter: Filter) -> List<Stint> {
   if not filter.keeps_period(stint.period) { return [] }
   period = game.periods[stint.period]

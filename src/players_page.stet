@@ -68,6 +68,7 @@ pub fn show(edit app: App, edit keys: Shortcuts) {
 }
 
 fn filter_keys(edit app: App, edit keys: Shortcuts) {
+  if keys.is_pressed(:char('g'), "games") { app.open_games() }
   if keys.pressed_digit("periods") is some(number) {
     app.set_filter(app.filter.toggling_period(number))
   }

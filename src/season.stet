@@ -64,6 +64,12 @@ pub fn Season.new(sheets: [Sheet], team: TeamId) -> Season {
   Season { players: players_of(sheets, team), stints }
 }
 
+pub fn Season.stints_of_game(self, game: Size) -> [Stint] {
+  first = @stints.partition_point(stint => stint.game < game)
+  end = @stints.partition_point(stint => stint.game <= game)
+  @stints[first..end]
+}
+
 fn stints_in(game: Sheet, position: Size, side: Side) -> List<Stint> {
   claim result.sum(stint => stint.tally.scored) == points_in(game, side)
   claim result.sum(stint => stint.tally.conceded) == points_in(game, side.other())

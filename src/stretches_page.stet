@@ -18,7 +18,7 @@ const columns = [
 ]
 
 pub fn show(edit app: App, edit keys: Shortcuts, listing: Listing) {
-  stints = app.kept.stints
+  stints = listing.source.stints
   count = listing.positions.size
   cells.tally_sentence(count.with_noun("stretch", "stretches"), listing.tally)
   ui.separator()

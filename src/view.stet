@@ -5,6 +5,7 @@ import ./app { App }
 import ./cells { plain }
 import ./choice { Choice, Pick }
 import ./fives_page
+import ./games_page
 import ./players_page
 import ./plays_page
 import ./season { Season }
@@ -22,6 +23,11 @@ pub fn show(edit app: App) {
       heading(describe(app.report.choice, app.season.value), app)
       players_page.show(edit app, edit keys)
     }
+    :games(rows) => {
+      title("{app.team.name} › Games")
+      heading(describe(app.report.choice, app.season.value), app)
+      games_page.show(edit app, edit keys, rows)
+    }
     :fives(lineups) => {
       title("{app.team.name} › Lineups")
       heading(describe(app.report.choice, app.season.value), app)
@@ -35,7 +41,8 @@ pub fn show(edit app: App) {
         describe(listing.choice, app.season.value)
       }
 
-      heading(subject, app)
+      game = listing.game.map(at => " · only {app.sheets[at].date_text()}") else ""
+      heading(subject + game, app)
       stretches_page.show(edit app, edit keys, listing)
     }
     :plays(stint) => {

@@ -195,7 +195,7 @@ test "a key is never parted from its label, whatever the width" {
   first = lines.find_where(line => line.starts_with("o on")) else panic("no keys are listed")
   keys = [
     "o on", "f off", "b add best", "c clear", "enter stretches", "l lineups", "a set aside",
-    "1-9 periods", "t clock", "m score", "x clear filters", "escape back", "q quit",
+    "g games", "1-9 periods", "t clock", "m score", "x clear filters", "escape back", "q quit",
   ]
   expect lines[first..].join(" ") == keys.join(" ")
   expect keys.all(key => lines[first..].any(line => line.contains(key)))

@@ -1,0 +1,31 @@
+// How a combination did in each of its team's games.
+import ./choice { Choice }
+import ./filter { Filter }
+import ./narrow
+import ./season { Season, Tally }
+import ./sheet { Sheet, Side, TeamId }
+
+// `position` is among the sheets, and `side` is the team's own.
+pub data Game { position: Size, side: Side, matching: Tally, set_aside: Tally }
+
+pub fn of_team(
+  team: TeamId,
+  whole: Season,
+  sheets: [Sheet],
+  filter: Filter,
+  choice: Choice,
+) -> List<Game> {
+  var games = List<Game>()
+  for position, each in sheets {
+    side = each.side_of(team) else continue
+    stints = narrow.kept_in_game(whole, sheets, filter, position)
+    games.push(Game {
+      position,
+      side,
+      matching: choice.tally(stints, :matching),
+      set_aside: choice.tally(stints, :set_aside),
+    })
+  }
+
+  games
+}
