@@ -123,6 +123,7 @@ pub fn App.set_filter(edit self, take filter: Filter) {
 
   @filter = filter
   @report = Report.new(@season.value, @kept.value, copy @report.choice)
+  if @screen.page is :games(_) { @screen.page = :games(@games()) }
 }
 
 pub fn App.open_fives(edit self) { @open(:fives(fives.within(@kept.value, @report.choice))) }
@@ -139,7 +140,7 @@ pub fn App.open_stretches(edit self, choice: Choice, group: Group) {
   @open(:stretches(Listing.new(@kept, choice, group, none)))
 }
 
-// Opens the combination's stretches in one game.
+// Opens the combination's stretches in one game, even if it's left out.
 pub fn App.open_game(edit self, game: Size) {
   stints = narrow.kept_in_game(@season.value, @sheets.value, @filter, game)
   source = Frozen.of(Season { players: @season.players, stints })

@@ -16,10 +16,18 @@ pub table Gap | points: Int? {
   within_5    | 5
 }
 
-// `periods` has the numbers that the sheets give, which start at 1.
-pub data Filter { periods: Set<Int> = Set(), window: Window = :whole, gap: Gap = :any_score }
+// `left_out` has the positions among the sheets of some of the team's games. `periods` has the
+// numbers that the sheets give, which start at 1.
+pub data Filter {
+  left_out: Set<Size> = Set(),
+  periods: Set<Int> = Set(),
+  window: Window = :whole,
+  gap: Gap = :any_score,
+}
 
 pub fn Filter.is_on(self) -> Bool { self != Filter {} }
+
+pub fn Filter.keeps_game(self, game: Size) -> Bool { not @left_out.has(game) }
 
 // `period` is a position in its game.
 pub fn Filter.keeps_period(self, period: Size) -> Bool {
@@ -30,6 +38,12 @@ pub fn Filter.keeps_period(self, period: Size) -> Bool {
 pub fn Filter.keeps_lead(self, lead: Int) -> Bool {
   points = @gap.points else return true
   -points <= lead <= points
+}
+
+// Leaves out a game, or keeps it again.
+pub fn Filter.toggling_game(take self, game: Size) -> Filter {
+  if not @left_out.swap_remove(game) { @left_out.add(game) }
+  self
 }
 
 // Chooses a period, or takes it back.
@@ -46,9 +60,14 @@ pub fn Filter.stepping_gap(self) -> Filter {
   Filter { ..self, gap: Gap.all[(Int(@gap) + 1) % Gap.all.size] }
 }
 
-// Names the filters that are on, as in "periods 3, 4 · last 5:00 · within 10".
-pub fn Filter.describe(self) -> Text {
+// Names the filters that are on, as in "2 of 3 games · periods 3, 4 · last 5:00 · within 10".
+// `games` is how many the team played.
+pub fn Filter.describe(self, games: Int) -> Text {
   var names = List<Text>()
+  if not @left_out.is_empty() {
+    names.push("{games - @left_out.size} of {games.with_noun("game", "games")}")
+  }
+
   if not @periods.is_empty() {
     numbers = @periods.keys().sorted().map(number => "{number}").join(", ")
     names.push(if @periods.size == 1 { "period {numbers}" } else { "periods {numbers}" })

@@ -1,14 +1,9 @@
 // Sets the filters by their keys, and reads the pages. The Suns are the samples' first team.
 import ./fixtures { samples }
 import ./reader
-import ./screens { down, escape }
+import ./screens { down, escape, numbers, up }
 
 fn suns_after(groups: [Str]) -> List<Text> { screens.after(samples(), ["\r"] + groups) }
-
-// Returns the time, and the points for and against, on one row of the summary.
-fn numbers(lines: [Text], title: Str) -> Text? {
-  (try lines.filter_map(line => line.strip_prefix(title)).first()).words().list()[..3].join(" ")
-}
 
 // Returns the rows on a page of stretches.
 fn stretches(lines: [Text]) -> List<Text> { lines.filter(line => line.starts_with("2026-")) }
@@ -50,7 +45,7 @@ test "x clears just the filters, and c just the players" {
 
 test "the filters are kept for their own team, and cleared by another" {
   expect suns_after(["34", escape, "\r"]) == suns_after(["34"])
-  expect suns_after(["34", escape, down + "\r", escape, screens.up + "\r"]) == suns_after([])
+  expect suns_after(["34", escape, down + "\r", escape, up + "\r"]) == suns_after([])
 }
 
 test "t steps through the last 5:00, the last 2:00 and the whole period" {

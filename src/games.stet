@@ -5,7 +5,8 @@ import ./narrow
 import ./season { Season, Tally }
 import ./sheet { Sheet, Side, TeamId }
 
-// `position` is among the sheets, and `side` is the team's own.
+// `position` is among the sheets, and `side` is the team's own. The tallies are under the other
+// three filters, even if the game is left out.
 pub data Game { position: Size, side: Side, matching: Tally, set_aside: Tally }
 
 pub fn of_team(

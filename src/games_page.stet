@@ -1,13 +1,15 @@
-// The page that lists the team's games.
+// The page that lists the team's games, and on which they're kept or left out.
 import extra/term_ui as ui
 import extra/tui { Run }
 import ./app { App }
 import ./cells { number_column, plain }
+import ./filter { Filter }
 import ./games { Game }
-import ./sheet { Sheet }
+import ./sheet { Sheet, TeamId }
 import ./shortcuts { Shortcuts }
 
 const columns = [
+  ui.TableColumn { title: "", width: :fixed(8) },
   cells.text_column("Date"),
   cells.wide_column("Opponent"),
   number_column("Final"),
@@ -18,15 +20,40 @@ const columns = [
 pub fn show(edit app: App, edit keys: Shortcuts, rows: [Game]) {
   ui.separator()
   app.screen.row = cells.list("games", columns, rows.size, app.screen.row, at => {
-    game_cells(rows[at], app.sheets[rows[at].position])
+    game_cells(rows[at], app.sheets[rows[at].position], app.filter)
   })
 
   selected = rows.get(app.screen.row) else return
   if keys.is_pressed(:enter, "stretches") { app.open_game(selected.position) }
+  if keys.is_pressed(:char(' '), "leave out or keep") {
+    app.set_filter(app.filter.toggling_game(selected.position))
+  }
+
+  if keys.is_pressed(:char('v'), "just this opponent") {
+    rival = opponent(selected, app.sheets.value)
+    leave_out_just(edit app, rows.filter(row => opponent(row, app.sheets.value) != rival))
+  }
+
+  if keys.is_pressed(:char('s'), "since this game") {
+    leave_out_just(edit app, rows[..app.screen.row])
+  }
+
+  if keys.is_pressed(:char('x'), "clear filters") { app.set_filter(Filter {}) }
 }
 
-fn game_cells(row: Game, game: Sheet) -> List<Run> {
+fn opponent(row: Game, sheets: [Sheet]) -> TeamId { sheets[row.position].team(row.side.other()).id }
+
+fn leave_out_just(edit app: App, rows: [Game]) {
+  app.set_filter(Filter { ..app.filter, left_out: Set.of(rows.map(row => row.position)) })
+}
+
+fn game_cells(row: Game, game: Sheet, filter: Filter) -> List<Run> {
   [
+    if filter.keeps_game(row.position) {
+      plain("kept")
+    } else {
+      Run { text: "left out", style: cells.caution }
+    },
     plain(game.date_text()),
     plain(game.team(row.side.other()).name),
     plain("{game.points(row.side)}-{game.points(row.side.other())}"),

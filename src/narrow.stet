@@ -9,10 +9,13 @@ import ./stretch { Stretch }
 pub fn kept_of(whole: Season, sheets: [Sheet], filter: Filter) -> Season {
   Season {
     players: whole.players,
-    stints: whole.stints.flat_map(stint => kept_in(stint, sheets[stint.game], filter)),
+    stints: whole.stints.flat_map(stint => {
+      if filter.keeps_game(stint.game) { kept_in(stint, sheets[stint.game], filter) } else { [] }
+    }),
   }
 }
 
+// Returns what the other three filters keep of one game, even if it's left out.
 pub fn kept_in_game(whole: Season, sheets: [Sheet], filter: Filter, game: Size) -> List<Stint> {
   whole.stints_of_game(game).flat_map(stint => kept_in(stint, sheets[game], filter))
 }

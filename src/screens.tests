@@ -26,3 +26,8 @@ pub fn after(sheets: [Sheet], groups: [Str], width: Int = 80) -> List<Text> {
   for keys in groups { lines = press(edit session, edit app, keys) }
   lines
 }
+
+// Returns the time, and the points for and against, on one row of the summary.
+pub fn numbers(lines: [Text], title: Str) -> Text? {
+  (try lines.filter_map(line => line.strip_prefix(title)).first()).words().list()[..3].join(" ")
+}

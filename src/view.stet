@@ -64,7 +64,7 @@ fn title(text: Str) {
 fn heading(subject: Str, app: App) {
   ui.text(subject, style: cells.strong)
   if app.filter.is_on() {
-    ui.text(app.filter.describe(), style: Style { color: :magenta })
+    ui.text(app.filter.describe(app.team.games), style: Style { color: :magenta })
   }
 }
 
