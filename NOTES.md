@@ -68,6 +68,9 @@ None.
   whatever their case. Games on one day go by their number, and then by the order they were loaded.
 - The filter on games is on only while a game is left out. The one on periods is on while any is
   chosen, even one that no game has. A tenth or later period only counts when none is chosen.
+- While a filter is on, the list of chosen players and a warning about names are each cut off after
+  two lines, so that six players still fit. The name beside the sums gives way to them.
+- `b` is always listed among the keys, and does nothing when nobody is suggested.
 - Two sheets are the same game if they have the same date, game number and teams.
 - A line ends at any of Unicode's line breaks, such as a carriage return on its own.
 - Only the first mistake in each sheet is reported. A missing `final` comes after a mistake on any

@@ -1,6 +1,7 @@
 // The tables on the screen, and how numbers are written in them.
 import extra/term_ui as ui
 import extra/tui { Run, Style }
+import ./filter { Filter }
 import ./season { Tally }
 import ./sheet
 
@@ -37,6 +38,14 @@ pub fn numbers(tally: Tally) -> List<Run> {
 pub fn tally_sentence(subject: Str, tally: Tally) {
   points = "{tally.scored} for, {tally.conceded} against, "
   ui.styled_text([plain("{subject}: "), time(tally), plain(" played, " + points), margin(tally)])
+}
+
+// A filter takes up rows, so while one is on, long names mustn't push a list off the screen.
+pub fn paragraph(text: Str, style: Style, filter: Filter) {
+  ui.column(
+    height: if filter.is_on() { :at_most(2) } else { :auto },
+    () => ui.text(text, style: style),
+  )
 }
 
 pub fn text_column(title: Str) -> ui.TableColumn { ui.TableColumn { title, width: :fit } }

@@ -2,6 +2,7 @@
 import ./fixtures { samples }
 import ./reader
 import ./screens { down, escape, numbers, up }
+import ./sheet { Sheet }
 
 fn suns_after(groups: [Str]) -> List<Text> { screens.after(samples(), ["\r"] + groups) }
 
@@ -177,5 +178,46 @@ test "a free throw still says that it counts at the foul, if the substitution is
     "15 7:00 Tides #1 fouls",
     "16 7:00 Suns #1 free throw made 6-0",
     "18 7:00 Suns #1 free throw made (counts at the foul) 7-0",
+  ]
+}
+
+const long_name =
+  "Jose Protasio Rizal Mercado y Alonso Realonda de Quintos y Florentina Alejandro Santos"
+
+// The samples with fifteen more players, and at the top of the list a long name with a warning.
+fn crowded() -> List<Sheet> {
+  reserves = List.filled_by(15, at => "\nB{at + 30} Reserve Player {at}").join("")
+  samples([
+    ("2026-11-07", "A0 Nilo Peña", "A0 {long_name}"),
+    ("2026-11-14", "B0 Nilo Peña", "B0 {long_name} Jr.{reserves}"),
+    ("2026-11-21", "B0 Nilo Peña", "B0 {long_name} Jr."),
+  ])
+}
+
+test "at 80 by 24 with all four filters on, the sums, six players and every key show" {
+  picks = each("", "{down}f".repeat(24) + up.repeat(24))
+  filters = each("4tmmm", "123456789ttm")
+  lines = screens.after(each(samples(), crowded()), ["\rgv", escape, filters + picks])
+  expect lines.any(
+    line => line.starts_with("2 of 3 games · period") and line.contains(" · within ")
+  )
+  for (label, total) in [("For: ", 217), ("Against: ", 160)] {
+    sum = lines.filter_map(line => line.cut_text(label).1)[0]
+    expect sum.ends_with(" filtered out = {total}")
+    expect sum.words().filter_map(word => word.to_int())[..4].sum() == total
+  }
+
+  heading = lines.find_where(line => line.starts_with("# Player")) else panic("there's no list")
+  expect lines[heading + 1..][..6].all(line => line.count(":") == 2 and not line.contains(" on + "))
+  expect lines.last_items(2) == [
+    "o on f off b add best c clear enter stretches l lineups a set aside",
+    "g games 1-9 periods t clock m score x clear filters escape back q quit",
+  ]
+}
+
+test "at 80 by 24, the list of games has every key" {
+  expect suns_after(["3tmg "]).last_items(2) == [
+    "enter stretches space leave out or keep v just this opponent",
+    "s since this game x clear filters escape back q quit",
   ]
 }

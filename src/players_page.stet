@@ -48,7 +48,7 @@ pub fn show(edit app: App, edit keys: Shortcuts) {
 
   if rows.get(app.screen.row) is some(row) {
     if app.aliases.value.get(row.member.player) is some(aliases) {
-      alias_warning(aliases, app.sheets.value)
+      alias_warning(aliases, app.sheets.value, app.filter)
     }
 
     season_sums(app.report, row, app.filter)
@@ -56,7 +56,7 @@ pub fn show(edit app: App, edit keys: Shortcuts) {
     if keys.is_pressed(:char('f'), "off") { app.toggle(row.member.player, :off) }
   }
 
-  if best is some(at) and keys.is_pressed(:char('b'), "add best") {
+  if keys.is_pressed(:char('b'), "add best") and best is some(at) {
     app.toggle(rows[at].member.player, :on)
   }
 
@@ -196,27 +196,36 @@ fn player_cells(row: Row, is_best: Bool, has_alias: Bool) -> List<Run> {
     + cells.numbers(row.within.off)
 }
 
-fn alias_warning(aliases: Aliases, sheets: [Sheet]) {
+fn alias_warning(aliases: Aliases, sheets: [Sheet], filter: Filter) {
   other = aliases.earliest.member
   debut = "first wore jersey {other.jersey} on {sheets[aliases.earliest.game].date_text()}"
   more = if aliases.more > 0 { ", or as {aliases.more} more" } else { "" }
-  ui.text(
+  cells.paragraph(
     "{alias_mark} May be the same player as {other.name}, who {debut}{more}.",
-    style: cells.caution,
+    cells.caution,
+    filter,
   )
 }
 
 // Shows how the selected player's season adds up to the team's.
 fn season_sums(report: Report, row: Row, filter: Filter) {
-  ui.row(gap: 2, () => {
-    ui.column(width: :at_most(20), () => {
-      ui.label(row.member.name, style: strong)
-      ui.label("all season", style: faint)
-    })
+  sums = [
+    "For:     " + sum_text(report, row, filter, tally => tally.scored),
+    "Against: " + sum_text(report, row, filter, tally => tally.conceded),
+  ]
 
-    ui.column(() => {
-      ui.label("For:     " + sum_text(report, row, filter, tally => tally.scored))
-      ui.label("Against: " + sum_text(report, row, filter, tally => tally.conceded))
+  // The name gives way, so that the sums stay whole.
+  ui.with_size(height: :fixed(2), (width, _) => {
+    room = width - max(sums[0].size, sums[1].size) - 2
+    ui.row(gap: 2, () => {
+      if room > 0 {
+        ui.column(width: :at_most(min(room, 20)), () => {
+          ui.label(row.member.name, style: strong)
+          ui.label("all season", style: faint)
+        })
+      }
+
+      ui.column(() => for sum in sums { ui.label(sum) })
     })
   })
 }

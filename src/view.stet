@@ -62,7 +62,7 @@ fn title(text: Str) {
 
 // Says whose numbers are on the page, and which filters are on.
 fn heading(subject: Str, app: App) {
-  ui.text(subject, style: cells.strong)
+  cells.paragraph(subject, cells.strong, app.filter)
   if app.filter.is_on() {
     ui.text(app.filter.describe(app.team.games), style: Style { color: :magenta })
   }
