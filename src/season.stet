@@ -91,8 +91,13 @@ fn stints_of(period: Period, side: Side, game: Size, at: Size) -> List<Stint> {
     stint.game == game and stint.period == at and is_part_of(stint, period, side)
   }
 
-  stretch.cut(period, side)
-    .map(each => Stint { game, period: at, stretch: each, tally: tally_of(each) })
+  stretches = stretch.cut(period, side)
+  prove stretches.sum(each => each.points(side)) == period.points(side) by { cases side }
+  prove stretches.sum(each => each.points(side.other())) == period.points(side.other()) by {
+    cases side
+  }
+
+  stretches.map(each => Stint { game, period: at, stretch: each, tally: tally_of(each) })
 }
 
 // Each player has the name and the jersey from the last sheet that lists him.
