@@ -157,7 +157,7 @@ spec fn has_each_second_once(stretches: [Stretch], low: Int, high: Int) -> Bool 
   }
 }
 
-spec fn is_in_order(stretches: [Stretch]) -> Bool {
+pub spec fn is_in_order(stretches: [Stretch]) -> Bool {
   every later in 0..stretches.size {
     every earlier in 0..later { stretches[earlier].last < stretches[later].first }
   }
