@@ -115,6 +115,8 @@ pub fn App.choose(edit self, choice: Choice) {
 }
 
 pub fn App.set_filter(edit self, take filter: Filter) {
+  claim identical(@filter, old filter) and identical(@report.choice, old @report.choice)
+
   @kept = if filter.is_on() {
     Frozen.of(narrow.kept_of(@season.value, @sheets.value, filter))
   } else {
@@ -142,6 +144,13 @@ pub fn App.open_stretches(edit self, choice: Choice, group: Group) {
 
 // Opens the combination's stretches in one game, even if it's left out.
 pub fn App.open_game(edit self, game: Size) {
+  claim @screen.page is :stretches(listing)
+    and listing.lists(
+      narrow.kept_in_game(@season.value, @sheets.value, @filter, game),
+      @report.choice,
+      :matching,
+    )
+
   stints = narrow.kept_in_game(@season.value, @sheets.value, @filter, game)
   source = Frozen.of(Season { players: @season.players, stints })
   @open(:stretches(Listing.new(source, @report.choice, :matching, game)))

@@ -1,7 +1,7 @@
 // The numbers for one combination. They're worked out when it's chosen, and not for every frame.
 import ./choice { Choice, OnOff, Pick, is_total }
-import ./season { Season, Tally }
-import ./sheet { Member }
+import ./season { Season, Stint, Tally }
+import ./sheet { Member, Player }
 
 // `within` divides the rest of the combination by this player, and `overall` all that's kept.
 pub data Row { member: Member, pick: Pick?, within: OnOff, overall: OnOff }
@@ -42,6 +42,42 @@ fn row_of(member: Member, kept: Season, choice: Choice) -> Row {
     within: choice.on_and_off(kept.stints, member.player),
     overall: Choice {}.on_and_off(kept.stints, member.player),
   }
+}
+
+// Whatever is kept, the summary's rows and each player's sums end in the team's totals.
+pub proof fn everything_adds_up(shown: Report, whole: Season, kept: Season) {
+  require shown.is_true_of(whole, kept)
+  claim shown.makes_total_with(shown.matching, shown.other)
+  claim every row in shown.rows { shown.makes_total_with(row.overall.on, row.overall.off) } by {
+    prove row.is_true_of(kept, shown.choice)
+    on_off_and_unknown_make_all(
+      row.overall, shown.set_aside, kept.stints, row.member.player, shown.choice,
+    )
+  }
+}
+
+proof fn on_off_and_unknown_make_all(
+  split: OnOff,
+  unknown: Tally,
+  stints: [Stint],
+  player: Player,
+  choice: Choice,
+) {
+  require is_total(split.on, stints, lineup => lineup is :five(five) and five.has(player))
+  require is_total(split.off, stints, lineup => lineup is :five(five) and not five.has(player))
+  require is_total(unknown, stints, lineup => choice.is_in(lineup, :set_aside))
+  claim split.on.seconds + split.off.seconds + unknown.seconds
+    == stints.sum(stint => stint.tally.seconds)
+  claim split.on.scored + split.off.scored + unknown.scored
+    == stints.sum(stint => stint.tally.scored)
+  claim split.on.conceded + split.off.conceded + unknown.conceded
+    == stints.sum(stint => stint.tally.conceded)
+}
+
+spec fn Report.makes_total_with(self, a: Tally, b: Tally) -> Bool {
+  a.seconds + b.seconds + @set_aside.seconds + @filtered_out.seconds == @total.seconds
+    and a.scored + b.scored + @set_aside.scored + @filtered_out.scored == @total.scored
+    and a.conceded + b.conceded + @set_aside.conceded + @filtered_out.conceded == @total.conceded
 }
 
 // Whether each number is the sum of the stints that it stands for, and each player has his row.

@@ -49,6 +49,7 @@ pub fn Season.new(sheets: [Sheet], team: TeamId) -> Season {
   // The stints hold all that the sheets say of this team, and nothing else.
   claim covers(result.stints, sheets, team)
   claim every stint in result.stints { comes_from(stint, sheets, team) }
+  claim is_in_game_order(result.stints)
 
   // Everyone in a five is among the players, and so has a row and can be suggested.
   claim if every game in sheets { game.is_well_formed() } { result.lists_everyone() }
@@ -57,6 +58,7 @@ pub fn Season.new(sheets: [Sheet], team: TeamId) -> Season {
   for position, game in sheets {
     invariant covers(stints, sheets[..position], team)
     invariant every stint in stints { comes_from(stint, sheets, team) }
+    invariant is_in_game_order(stints) and every stint in stints { stint.game < position }
 
     if game.side_of(team) is some(side) { stints.append(stints_in(game, position, side)) }
   }
@@ -65,6 +67,10 @@ pub fn Season.new(sheets: [Sheet], team: TeamId) -> Season {
 }
 
 pub fn Season.stints_of_game(self, game: Size) -> [Stint] {
+  claim if is_in_game_order(@stints) {
+    identical(result, @stints.filter(stint => stint.game == game))
+  }
+
   first = @stints.partition_point(stint => stint.game < game)
   end = @stints.partition_point(stint => stint.game <= game)
   @stints[first..end]
@@ -133,12 +139,18 @@ pub spec fn Season.lists_everyone(self) -> Bool {
   every stint in @stints { stint.stretch.lineup.is_from(@players) }
 }
 
+pub spec fn is_in_game_order(stints: [Stint]) -> Bool {
+  every later in 0..stints.size {
+    every earlier in 0..later { stints[earlier].game <= stints[later].game }
+  }
+}
+
 spec fn roster_in(game: Sheet, team: TeamId) -> [Member] {
   if game.a.id == team { game.a.roster } else if game.b.id == team { game.b.roster } else { [] }
 }
 
 // Whether a stint is one of this team's stretches, in the game and the period that it names.
-spec fn comes_from(stint: Stint, sheets: [Sheet], team: TeamId) -> Bool {
+pub spec fn comes_from(stint: Stint, sheets: [Sheet], team: TeamId) -> Bool {
   stint.game < sheets.size
     and sheets[stint.game].side_of(team) is some(side)
     and is_cut_from(stint, sheets[stint.game], side)

@@ -65,6 +65,13 @@ pub fn cut(period: Period, side: Side) -> List<Stretch> {
       == credit.credits(period.plays).filter(each => stretch.first <= each.moment <= stretch.last)
   }
 
+  // A free throw takes no time, since it has the clock of a foul above it.
+  claim every at, play in period.plays {
+    if period.counts_down() and play.action is :free_throw(_, _) {
+      period.clock_from(at) == play.clock
+    }
+  }
+
   plays = period.plays
   lineups = court.reconstruct(plays, side)
   credits = credit.credits(plays)
