@@ -49,7 +49,6 @@ pub proof fn everything_adds_up(shown: Report, whole: Season, kept: Season) {
   require shown.is_true_of(whole, kept)
   claim shown.makes_total_with(shown.matching, shown.other)
   claim every row in shown.rows { shown.makes_total_with(row.overall.on, row.overall.off) } by {
-    prove row.is_true_of(kept, shown.choice)
     on_off_and_unknown_make_all(
       row.overall, shown.set_aside, kept.stints, row.member.player, shown.choice,
     )

@@ -25,8 +25,6 @@ pub fn Sieve.parts_of(self, whole: Stretch) -> List<Stretch> {
   var lead = @opening_lead + lead_from(@period.plays[..first])
   for moment in whole.first..whole.last + 1 {
     invariant whole.first <= first <= moment and lead == @lead_before(moment)
-    invariant every at in first..moment { not @is_out(at) }
-    invariant every part in parts { is_inside(part, whole) }
     invariant if belongs_to(whole, @period) { @keeps_just(parts, whole, first) }
 
     if @leaves_out(moment, lead) {

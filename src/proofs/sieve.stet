@@ -22,6 +22,7 @@ proof fn skips(sieve: Sieve, parts: [Stretch], whole: Stretch, moment: Int) {
       same_lead(sieve, second, moment)
     }
 
+    // A play that counts here has this moment's clock and score, even if it's a free throw.
     prove every each in whole.credits { each.moment != moment or not sieve.keeps_play(each) }
   }
 }
@@ -83,11 +84,4 @@ proof fn same_lead(sieve: Sieve, second: Int, moment: Int) {
   require sieve.period.counts_down(), 0 <= moment <= sieve.period.plays.size
   require sieve.period.clock_until(moment) <= second < sieve.period.clock_from(moment)
   claim sieve.lead_during(second) == sieve.lead_before(moment)
-
-  spec before = sieve.period.plays[..moment]
-  spec after = sieve.period.plays[moment..]
-  prove sieve.period.plays == before + after
-  sum_join(before, after, play => if play.clock > second { swing(play) } else { 0 })
-  sum_same(before, play => if play.clock > second { swing(play) } else { 0 }, play => swing(play))
-  sum_same(after, play => if play.clock > second { swing(play) } else { 0 }, _ => 0)
 }
