@@ -65,7 +65,7 @@ pub fn Filter.stepping_gap(self) -> Filter {
 pub fn Filter.describe(self, games: Int) -> Text {
   var names = List<Text>()
   if not @left_out.is_empty() {
-    names.push("{games - @left_out.size} of {games.with_noun("game", "games")}")
+    names.push("{(games - @left_out.size).with_commas()} of {games.with_noun("game", "games")}")
   }
 
   if not @periods.is_empty() {

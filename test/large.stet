@@ -34,5 +34,17 @@ fn main() {
     ("l", "› Lineups"),
     ("\r", "› Stretches"),
     ("\r", "› Plays"),
+    ("\x1b", "› Stretches"),
+    ("\x1b", "› Lineups"),
+    ("\x1b", "Whole season"),
+    ("mg", "kept 1969-12-31 Tondo Tides 2500-0 5:00 at 16-0 0:00"),
+    (" ", "2,000 of 2,001 games · within 15"),
+    ("\r", "16 stretches: 5:00 played, 16 for"),
+    ("\x1b", "› Games"),
+    ("\x1b", "Whole season"),
+    ("12t", "2,000 of 2,001 games · periods 1, 2 · last 5:00 · within 15"),
+    ("", "filtered out = {2000 * 74 + 2500}"),
+    ("", "filtered out = {2000 * 55}"),
+    ("x", "unknown = {2000 * 55}"),
   ])
 }

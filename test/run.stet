@@ -17,5 +17,18 @@ fn main() {
     ("l", "› Lineups"),
     ("\r", "› Stretches"),
     ("\r", "› Plays"),
+    (escape, "› Stretches"),
+    (escape, "› Lineups"),
+    (escape, "Whole season"),
+    ("cmm", "Filtered out 67:16 111 97"),
+    ("g", "kept 2026-11-07 Tondo Tides 74-55"),
+    ("v", "left out 2026-11-14 Quiapo Bakers"),
+    (escape, "Whole season"),
+
+    // This is how README.md finds a five to close with.
+    ("t", "2 of 3 games · last 5:00 · within 10"),
+    ("", "Best to add: Paolo Cruz, +59.7 per 40 over 6:42"),
+    ("l", "12 lineups: 17:49 played, 28 for, 15 against"),
+    ("", "Nilo, Paolo, Totoy, Dodong, Benjie 2:31 7-2 +5 +79.5"),
   ])
 }
