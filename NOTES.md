@@ -39,8 +39,8 @@ None.
 - After two fouls at one time, a free throw goes to the latest foul above it.
 - A stretch that's set aside is unknown for everyone, even for a player who's known to be in it, so
   every combination is judged on the same play.
-- Every substitution swaps one player for a different one, even `A? for A?`. A `?` may be someone who
-  isn't on the roster.
+- Every substitution swaps one player for a different one, even `A? for A?`. A `?` may be someone
+  who isn't on the roster.
 - Only a team's own five has to be known. The opponents' lineup doesn't matter.
 - A team that plays short-handed has no five, so write `A? for A4` and that play is set aside.
 - Plays at the same time count in the order of their lines. A lineup with no time and no points
@@ -64,8 +64,9 @@ None.
   isn't listed.
 - A free throw is in its foul's part, whatever is written between them. So one that's left out ends
   a part at its foul, and not at its own line.
-- `v` and `s` replace the choice of games, so they can keep a game that was left out. Opponents match
-  whatever their case. Games on one day go by their number, and then by the order they were loaded.
+- `v` and `s` replace the choice of games, so they can keep a game that was left out. Opponents
+  match whatever their case. Games on one day go by their number, and then by the order they were
+  loaded.
 - The filter on games is on only while a game is left out. The one on periods is on while any is
   chosen, even one that no game has. A tenth or later period only counts when none is chosen.
 - While a filter is on, the list of chosen players and a warning about names are each cut off after

@@ -1,7 +1,8 @@
 # Five on the Floor
 Narrows a basketball season by who was playing and who was resting. It reads a league's score
 sheets, works out who was on the court at every moment, and shows how each combination scored, the
-best teammate to add, and the stretches of play behind the numbers.
+best teammate to add, and the stretches of play behind the numbers. Filters narrow it further, by
+game, period, clock and score.
 
     stet build
     tmp/main samples
@@ -33,7 +34,7 @@ best 14 Dodong Abad           7:23  18-13  +5  +27.1      1:32   0-2  -2  -52.2
 Migs Santos  For:     166 on + 28 off + 23 unknown = 217
 all season   Against: 120 on + 21 off + 19 unknown = 160
 o on  f off  b add best  c clear  enter stretches  l lineups  a set aside
-escape back  q quit
+g games  1-9 periods  t clock  m score  x clear filters  escape back  q quit
 ```
 
 Each player's row shows how the rest of your combination did with him on, and then with him off.
@@ -43,11 +44,54 @@ Each player's row shows how the rest of your combination did with him on, and th
 |-|-|
 | Up, Down | Select a row |
 | `o`, `f` | Choose the player as on or off. Press it again to take that back |
-| `b`, `c` | Add the best teammate, or clear every choice |
+| `b`, `c` | Add the best teammate, or clear the chosen players |
 | Enter | Open the combination's stretches, and then a stretch's plays |
 | `l` | Compare the five-player lineups in the combination |
 | `a` | List the stretches that are set aside, and why |
+| `g`, `1` to `9`, `t`, `m` | Filter by game, period, clock or score |
+| `x` | Clear the filters |
 | Esc, `q` | Go back, or quit |
+
+### Filters
+The four filters apply together, and with the players that you've chosen.
+
+- **Games.** `g` lists your games, with your combination's time and score in each, under the other
+  three filters. Space leaves out a game or keeps it again, `v` keeps just those against its
+  opponent, and `s` just it and those after it. Enter opens your combination's stretches in it.
+- **Periods.** `1` to `9` each choose a period, or take it back. With none chosen, all count.
+- **Clock.** `t` steps through the last 5:00 of each period, the last 2:00 and the whole period. A
+  play at exactly 5:00 is in the last 5:00.
+- **Score.** `m` steps through within 15 points, within 10, within 5 and any score. Ahead or behind,
+  exactly 5 is within 5. That's the game's running score, from every play. A play goes by the score
+  just before it, the time between two lines by the score after the upper one, and a free throw
+  wherever its foul does.
+
+A stretch is cut down to its kept parts, and each is listed as a stretch. "Whole season" stays
+whole, and "Filtered out" gives what isn't kept. The filters stay on until you press `x` or open
+another team.
+
+### Finding a five to close with
+Before a rematch with the Tondo Tides, open the Suns in the samples, and then:
+
+1. Press `g`, `v` on a game against the Tides, and Esc.
+2. Press `t` for the last 5:00 of each period, and `m` twice for within 10 points. The Suns were
+   never close that late in a fourth period against them, but in your own season, press `4` too.
+3. Press `l` to compare the fives that played those minutes, and Enter to see one's stretches.
+
+```text
+Five on the Floor › Sampaloc Suns › Lineups
+Any five players
+2 of 3 games · last 5:00 · within 10
+12 lineups: 17:49 played, 28 for, 15 against, +13
+────────────────────────────────────────────────────────────────────────────────
+On the court                                          Time   Score  +/-  Per 40
+ 0  5  9 11 14  Nilo, Migs, Totoy, Rey, Dodong        5:00     2-4   -2   -16.0
+ 0  5 11 14 23  Nilo, Migs, Rey, Dodong, Benjie       3:14     7-4   +3   +37.1
+ 0  7  9 14 23  Nilo, Paolo, Totoy, Dodong, Benjie    2:31     7-2   +5   +79.5
+```
+
+Or go back and build a five with `b`, which adds the best teammate in that play, starting here with
+Paolo Cruz. Watch the time, since a basket or two decides the rate over a few minutes.
 
 ### One player under two names
 A misspelled or missing name makes a second player, who's counted as off for the first one's games.
@@ -126,28 +170,38 @@ unknown.
   five get them.
 
 ## What's proved
-- A player's points on, off and unknown add up to the team's total from the sheets' plays. So do the
-  points against and the time, and so do a combination, the other lineups and what's set aside.
-- A stretch runs from one of its team's substitutions to the next, or to either end of the period.
-  Each second of a period is in just one stretch.
+- A player's points on, off, unknown and filtered out add up to the team's total from the sheets'
+  plays. So do the points against and the time, and so do a combination, the other lineups, what's
+  set aside and what's filtered out, which is worked out as the total less what's kept.
+- With no filter on, a stretch runs from one of its team's substitutions to the next, or to either
+  end of the period. Each second of a period is in just one stretch.
 - A play counts in the stretch where it happened. A free throw counts in that of the other team's
   latest foul of its kind at that time.
-- A stretch holds just the plays that count in it, each once and in the sheet's order, even those
-  that score nothing. A lineup with no time and no points may be left out, and its fouls with it.
+- With no filter on, a stretch holds just the plays that count in it, each once and in the sheet's
+  order, even those that score nothing. A lineup with no time and no points may be left out, and its
+  fouls with it.
 - If a period's plays are true, a stretch's players were on the court for each of its seconds and
   plays, even if it has no plays, and the period isn't called a conflict. "True" includes that no
   substitution is missing, though any may have a `?`.
+- A filter keeps nothing of a game that's left out, or of a period that isn't chosen when others
+  are. Of any other stretch, each second that passes the clock and the score is in just one part,
+  and no other second is in any. The parts hold only plays that pass, none twice, and all the points
+  of those plays.
+- A part has its stretch's five, or is set aside for the same reason. What follows is about these
+  parts, or the whole stretches if no filter is on.
 - A stretch matches a combination just when it has five known players, with everyone chosen as on
   and nobody chosen as off. The combination's numbers are the sums of the stretches that match, and
   those are the ones that it opens into.
 - Everyone in a five has a row. His "on" is the sum of the stretches that have him and fit the rest
   of the combination, and his "off" of those that fit without him. The rows are never left over from
-  another team or combination.
+  another team, filter or combination.
 - A teammate is suggested just when an unchosen one has time with the combination. Going by the
-  stretches, he has such time, and no other ranks higher on minutes and rate by the rule in NOTES.md.
-  A rate is the margin per 40 minutes to the nearest tenth.
+  stretches, he has such time, and no other ranks higher on minutes and rate by the rule in
+  NOTES.md. A rate is the margin per 40 minutes to the nearest tenth.
 - The lineups in a combination add up to it. Each of its stretches is under just one lineup, and a
   lineup's numbers are the sums of just the stretches that it opens into.
+- The list of games has each of the team's games once. A game's numbers are the sums of its parts
+  under the other three filters, and Enter opens just the combination's parts there.
 - A warning about names changes none of the above, which holds whoever is marked. The warnings are
   never left over from another team.
 - No two loaded sheets have the same date, game number and teams. In each, the clock counts down and
@@ -169,6 +223,9 @@ They don't rule out a crash, or a program that refuses every sheet or sets every
   random leagues.
 - That the plays page lists its stretch's plays, with the right words, names and running score.
   Every stretch of random games is opened, with every kind of play and the team on either side.
+- That a part ends only where something is left out, and that it lists all its plays that score
+  nothing. Random games under random filters are compared with a replay of every second and play.
+- That the keys set the right filters, and that the list of games follows when they're cleared.
 - The order of the lists, the tie that goes to the lower jersey, the keys and all that's drawn.
 - The built program, on the samples and on a season of 2,000 games.
 
@@ -177,6 +234,7 @@ That each free throw has a foul is checked as a sheet is read, and again as its 
 ## Where the code is
 In src/, `loader` and `reader` turn files into a `sheet`. `court` infers the lineups from each play's
 `evidence` and a `headcount`, unless `conflict` finds that no five fit. `credit` ties free throws to
-fouls, `stretch` cuts up a period and `season` gathers a team's stretches. `choice`, `report`,
-`teammate` and `fives` work out the numbers, and `alias` finds the names that may be one player's.
-`app` holds what's open, and `view` and the `_page` files draw it.
+fouls, `stretch` cuts up a period and `season` gathers a team's stretches. `narrow` keeps those
+that a `filter` asks for, and `sieve` cuts each into parts. `choice`, `report`, `teammate`, `fives`
+and `games` work out the numbers, and `alias` finds the names that may be one player's. `app` holds
+what's open, and `view`, `shortcuts` and the `_page` files draw it.
