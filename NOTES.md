@@ -1,7 +1,8 @@
 # Notes
 
 ## Open questions
-None.
+- If I correct the date or the opponent's name of a game that I left out, should `r` still leave it
+  out? For now it's a new game, and is kept, since a game is known by its date, number and teams.
 
 ## Rules that must always hold
 1. A player's points on, off, unknown and filtered out add up exactly to my team's total on the
@@ -19,6 +20,9 @@ None.
 10. A warning about names changes no number and no suggestion.
 11. Each second and point of my season is either kept or filtered out, exactly once.
 12. A filter never changes which five a second or a point counts for, or whether it's set aside.
+13. Once the sheets have been read again, every number on every page is what I'd get by starting
+    afresh and making the same choices.
+14. The program never changes a sheet.
 
 ## Other rules
 - Each game is a plain text file that follows the paper sheet line by line, as README.md describes.
@@ -72,7 +76,15 @@ None.
 - While a filter is on, the list of chosen players and a warning about names are each cut off after
   two lines, so that six players still fit. The name beside the sums gives way to them.
 - `b` is always listed among the keys, and does nothing when nobody is suggested.
-- Two sheets are the same game if they have the same date, game number and teams.
+- Two sheets are the same game if they have the same date, game number and teams. That's also how
+  `r` knows a game, whatever its file is called and whichever team is A.
+- `r` takes in all the sheets or none, by rules 7 and 8. Whatever would stop the program from
+  starting, even a folder that's now empty, leaves my numbers and my place as they were. Until my
+  next key, the page says how many problems there are, and gives up to five lines to them.
+- After `r`, a lineup's stretches go back to the lineups if any of its five is on no roster, whether
+  or not I chose him. If they just no longer played together, I stay, with no stretches.
+- `r` forgets a chosen player or a left-out game that's gone, so one that comes back later is new.
+- The pages that Esc leads back to keep their selections by the same rules as the one I'm on.
 - A line ends at any of Unicode's line breaks, such as a carriage return on its own.
 - Only the first mistake in each sheet is reported. A missing `final` comes after a mistake on any
   line, but before a missing date or team, so an empty sheet is said to be cut short.
