@@ -52,6 +52,9 @@ pub type Page =
 
 pub data Screen { page: Page, row: Size = 0 }
 
+// What came of reading the sheets again.
+pub type Notice = read(sheets: Size) | refused(problems: List<Text>)
+
 // The app is copied before every key, in case the view panics, so what's large is frozen.
 pub type App {
   pub readonly sheets: Frozen<List<Sheet>>,
@@ -63,6 +66,7 @@ pub type App {
   pub readonly aliases: Frozen<Map<Player, Aliases>>,
   pub readonly report: Report,
   pub screen: Screen = Screen { page: :teams },
+  pub notice: Notice? = none,
   earlier: List<Screen> = [],  // The screens to go back through.
 }
   // No numbers are left over from another team, filter or combination.

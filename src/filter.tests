@@ -157,10 +157,10 @@ test "a part opens into just its own plays, and a free throw goes with its foul"
     "16 7:00 Suns #6 in for #5",
     "17 7:00 Suns #1 free throw made (counts at the foul) 6-0",
     "18 7:00 Suns #1 free throw made (counts at the foul) 7-0",
-    "escape back q quit",
+    "r reread escape back q quit",
   ]
   expect close_game_after("mmm\r{down}\r")[6..]
-    == ["23 4:00 Suns #2 scores three 3-0", "escape back q quit"]
+    == ["23 4:00 Suns #2 scores three 3-0", "r reread escape back q quit"]
 }
 
 test "the clock and the score apply together" {
@@ -210,14 +210,14 @@ test "at 80 by 24 with all four filters on, the sums, six players and every key 
   heading = lines.find_where(line => line.starts_with("# Player")) else panic("there's no list")
   expect lines[heading + 1..][..6].all(line => line.count(":") == 2 and not line.contains(" on + "))
   expect lines.last_items(2) == [
-    "o on f off b add best c clear enter stretches l lineups a set aside",
-    "g games 1-9 periods t clock m score x clear filters escape back q quit",
+    "o on f off b add best c clear x clear filters enter stretches a set aside",
+    "l lineups g games 1-9 periods t clock m score r reread escape back q quit",
   ]
 }
 
 test "at 80 by 24, the list of games has every key" {
   expect suns_after(["3tmg "]).last_items(2) == [
     "enter stretches space leave out or keep v just this opponent",
-    "s since this game x clear filters escape back q quit",
+    "s since this game x clear filters r reread escape back q quit",
   ]
 }

@@ -24,10 +24,10 @@ Options is cli.Cli { sheets as "SHEET" }
 const time_to_stop = 5s
 
 // Takes over the terminal, runs the view until it ends, and then puts the terminal back.
-fn run_on_screen(edit app: App) -> ui.Ending {
+fn run_on_screen(edit app: App, sources: [Path]) -> ui.Ending {
   (ending, received) = terminal.full_screen(time_to_stop, screen => with ScreenIo = screen.io() {
     ui.run(edit app, (edit draft, edit provider) => with ui.View = edit provider {
-      view.show(edit draft)
+      view.show(edit draft, () => loader.load(sources))
     })
   })
 
@@ -38,13 +38,14 @@ fn run_on_screen(edit app: App) -> ui.Ending {
 
 fn main() -> u8 {
   options = cli.read<Options>("five") catch e { return cli.report(e) }
-  sheets = loader.load(options.sheets.map(file => file.path())) catch problems {
+  sources = options.sheets.map(file => file.path())
+  sheets = loader.load(sources) catch problems {
     for line in problems.lines { Log.line("five: {system.unquoted_line(line)}") }
     return 1
   }
 
   var app = App.new(sheets)
-  ending = run_on_screen(edit app) catch e {
+  ending = run_on_screen(edit app, sources) catch e {
     return io.report(1, "five: can't use the terminal: {e}")
   }
 

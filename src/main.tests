@@ -28,6 +28,14 @@ test "q quits, and the terminal is put back" {
   expect Stdout.out.contains("Suns")
 }
 
+test "r reads the sheets that were named, changes none, and loses no key behind it" {
+  run_as_written()
+  Stdin.after(1s, "r")
+  Stdin.after(2s, "rq")
+  expect main() == 0 and Stdout.out.contains("Read 1 sheet")
+  expect Fs.changes_tried == 0
+}
+
 test "Ctrl-C isn't a success" {
   run_as_written()
   Stdin.after(1s, "\x03")

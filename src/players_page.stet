@@ -60,10 +60,12 @@ pub fn show(edit app: App, edit keys: Shortcuts) {
     app.toggle(rows[at].member.player, :on)
   }
 
+  // In this order, the keys just fit on two lines of 80 columns.
   if keys.is_pressed(:char('c'), "clear") { app.choose(Choice {}) }
+  if keys.is_pressed(:char('x'), "clear filters") { app.set_filter(Filter {}) }
   if keys.is_pressed(:enter, "stretches") { app.open_stretches(app.report.choice, :matching) }
-  if keys.is_pressed(:char('l'), "lineups") { app.open_fives() }
   if keys.is_pressed(:char('a'), "set aside") { app.open_stretches(Choice {}, :set_aside) }
+  if keys.is_pressed(:char('l'), "lineups") { app.open_fives() }
   filter_keys(edit app, edit keys)
 }
 
@@ -75,7 +77,6 @@ fn filter_keys(edit app: App, edit keys: Shortcuts) {
 
   if keys.is_pressed(:char('t'), "clock") { app.set_filter(app.filter.stepping_window()) }
   if keys.is_pressed(:char('m'), "score") { app.set_filter(app.filter.stepping_gap()) }
-  if keys.is_pressed(:char('x'), "clear filters") { app.set_filter(Filter {}) }
 }
 
 fn summary(report: Report, filter: Filter) {

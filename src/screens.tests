@@ -1,6 +1,8 @@
 // Runs the view in a Session, which needs no terminal.
 import extra/term_ui as ui
+import extra/tui { Frame }
 import ./app { App }
+import ./loader { Problems }
 import ./sheet { Sheet }
 import ./view
 
@@ -8,15 +10,28 @@ pub const up = "\x1b[A"
 pub const down = "\x1b[B"
 pub const escape = "\x1b"
 
+// If the sheets are read again, they're found as they were.
 pub fn render(edit session: ui.Session, edit app: App) -> Text {
-  session.render((edit provider) => with ui.View = edit provider { view.show(edit app) }).text()
+  sheets = copy app.sheets
+  render_with(edit session, edit app, () => copy sheets.value).text()
+}
+
+pub fn render_with(
+  edit session: ui.Session,
+  edit app: App,
+  load: fn() -> List<Sheet> fails Problems,
+) -> Frame {
+  session.render((edit provider) => with ui.View = edit provider { view.show(edit app, load) })
 }
 
 // Types the keys, and returns the lines on the screen, with single spaces and without the blank
 // ones.
 pub fn press(edit session: ui.Session, edit app: App, keys: Str) -> List<Text> {
   session.send_keys(keys)
-  text = render(edit session, edit app)
+  lines_of(render(edit session, edit app))
+}
+
+pub fn lines_of(text: Str) -> List<Text> {
   text.lines().filter(line => not line.is_blank()).map(line => line.words().list().join(" "))
 }
 

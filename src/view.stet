@@ -1,40 +1,51 @@
 // What's around every page, and the list of teams.
 import extra/term_ui as ui
 import extra/tui { Style }
-import ./app { App }
+import ./app { App, Notice }
 import ./cells { plain }
 import ./choice { Choice, Pick }
 import ./fives_page
 import ./games_page
+import ./loader { Problems }
 import ./players_page
 import ./plays_page
 import ./season { Season }
+import ./sheet { Sheet }
 import ./shortcuts { Shortcuts }
 import ./stretches_page
 
 const team_columns = [cells.wide_column("Team"), cells.number_column("Games")]
 
-pub fn show(edit app: App) {
+// The most rows that problems with the sheets may take from a page's list.
+const problem_rows = 5
+
+// `load` reads the sheets again.
+pub fn show(edit app: App, load: fn() -> List<Sheet> fails Problems) {
+  ui.intercept_keys(_ => {
+    app.notice = none
+    false
+  })
+
   var keys = Shortcuts.new()
   match app.screen.page {
     :teams => teams_page(edit app, edit keys)
     :players => {
-      title("{app.team.name} › {app.team.games.with_noun("game", "games")}")
+      title("{app.team.name} › {app.team.games.with_noun("game", "games")}", app.notice)
       heading(describe(app.report.choice, app.season.value), app)
       players_page.show(edit app, edit keys)
     }
     :games(rows) => {
-      title("{app.team.name} › Games")
+      title("{app.team.name} › Games", app.notice)
       heading(describe(app.report.choice, app.season.value), app)
       games_page.show(edit app, edit keys, rows)
     }
     :fives(lineups) => {
-      title("{app.team.name} › Lineups")
+      title("{app.team.name} › Lineups", app.notice)
       heading(describe(app.report.choice, app.season.value), app)
       fives_page.show(edit app, edit keys, lineups)
     }
     :stretches(listing) => {
-      title("{app.team.name} › Stretches")
+      title("{app.team.name} › Stretches", app.notice)
       subject = if listing.group is :set_aside {
         "Set aside, without five identifiable players"
       } else {
@@ -46,18 +57,46 @@ pub fn show(edit app: App) {
       stretches_page.show(edit app, edit keys, listing)
     }
     :plays(stint) => {
-      title("{app.team.name} › Plays")
+      title("{app.team.name} › Plays", app.notice)
       plays_page.show(edit app, stint)
     }
   }
 
+  if keys.is_pressed(:char('r'), "reread") { read_again(edit app, load) }
   if app.can_go_back() and keys.is_pressed(:escape, "back") { app.go_back() }
   if keys.is_pressed(:char('q'), "quit") { ui.quit() }
   keys.show()
 }
 
-fn title(text: Str) {
-  ui.label("Five on the Floor › {text}", style: Style { color: :cyan, bold: true })
+// This keeps the screen waiting. `ui.hand_over` would too, and would drop the keys typed meanwhile.
+fn read_again(edit app: App, load: fn() -> List<Sheet> fails Problems) {
+  sheets = load() catch problems {
+    app.notice = :refused(problems.lines)
+    return
+  }
+
+  app = App.new(sheets)
+  app.notice = :read(app.sheets.size)
+}
+
+// The count of sheets shares the title's row, since the players' page has none to spare.
+fn title(text: Str, notice: Notice?) {
+  ui.row(gap: 2, () => {
+    ui.label("Five on the Floor › {text}", style: Style { color: :cyan, bold: true }, width: :fill)
+    if notice is some(:read(count)) {
+      ui.label("Read {count.with_noun("sheet", "sheets")}", style: Style { color: :green })
+    }
+  })
+
+  if notice is some(:refused(problems)) { list_problems(problems) }
+}
+
+fn list_problems(problems: [Text]) {
+  count = problems.size.with_noun("problem", "problems")
+  ui.text("The sheets have {count}, so the numbers are still the old ones.", style: cells.caution)
+  ui.column(height: :at_most(problem_rows), () => {
+    for problem in problems { ui.text(problem, style: cells.caution) }
+  })
 }
 
 // Says whose numbers are on the page, and which filters are on.
@@ -69,7 +108,7 @@ fn heading(subject: Str, app: App) {
 }
 
 fn teams_page(edit app: App, edit keys: Shortcuts) {
-  title("Choose a team")
+  title("Choose a team", app.notice)
   app.screen.row = cells.list("teams", team_columns, app.teams.size, app.screen.row, at => [
     plain(app.teams[at].name),
     plain("{app.teams[at].games}"),

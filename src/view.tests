@@ -194,8 +194,9 @@ test "a key is never parted from its label, whatever the width" {
   lines = screen_after(["\r"], width: each(20..100))
   first = lines.find_where(line => line.starts_with("o on")) else panic("no keys are listed")
   keys = [
-    "o on", "f off", "b add best", "c clear", "enter stretches", "l lineups", "a set aside",
-    "g games", "1-9 periods", "t clock", "m score", "x clear filters", "escape back", "q quit",
+    "o on", "f off", "b add best", "c clear", "x clear filters", "enter stretches", "a set aside",
+    "l lineups", "g games", "1-9 periods", "t clock", "m score", "r reread", "escape back",
+    "q quit",
   ]
   expect lines[first..].join(" ") == keys.join(" ")
   expect keys.all(key => lines[first..].any(line => line.contains(key)))
