@@ -94,8 +94,13 @@ pub fn App.new(take sheets: List<Sheet>) -> App {
   App { sheets: Frozen.of(sheets), teams, team: teams[0], season, kept: season, aliases, report }
 }
 
-// Coming back to the same team keeps its combination and its filter.
 pub fn App.open_team(edit self, team: Entry) {
+  @set_team(team)
+  @open(:players)
+}
+
+// Coming back to the same team keeps its combination and its filter.
+pub fn App.set_team(edit self, team: Entry) {
   if team.id != @team.id {
     @team = team
     @season = Frozen.of(Season.new(@sheets.value, team.id))
@@ -103,8 +108,6 @@ pub fn App.open_team(edit self, team: Entry) {
     (@filter, @kept) = (Filter {}, @season)
     @report = Report.new(@season.value, @kept.value, Choice {})
   }
-
-  @open(:players)
 }
 
 // Gives a player this pick, or takes it away if he already has it.

@@ -83,3 +83,86 @@ test "many problems are counted, and leave room for the page and its keys" {
   expect lines[7] == "Any five players" and lines.any(line => line.contains(" For: "))
   expect lines[23].ends_with("r reread escape back q quit")
 }
+
+test "the chosen players and the filters stay" {
+  copy_samples()
+  var coach = start("\r{down}o{down}fm")
+  lines = coach.press("r")
+  expect lines[..3] == [
+    "Five on the Floor › Sampaloc Suns › 3 games Read 3 sheets",
+    "On: Jun Reyes · Off: Migs Santos",
+    "within 15",
+  ]
+  expect numbers(lines, "This combination") == "9:30 19 16"
+  expect numbers(lines, "Set aside") == "0:41 5 0"
+  expect numbers(lines, "Filtered out") == "46:59 68 73"
+  expect coach.press(down)[0] == "Five on the Floor › Sampaloc Suns › 3 games"
+}
+
+test "they stay behind the list of teams too, for a team that isn't the first" {
+  copy_samples()
+  var coach = start("{down}\ro34tm")
+  before = coach.press("")
+  expect coach.press("{escape}r")[0] == "Five on the Floor › Choose a team Read 3 sheets"
+  expect coach.press("{up}{down}\r") == before
+}
+
+test "a chosen player who's on no roster now is no longer chosen" {
+  copy_samples()
+  correct("2026-11-21", "Nilo Peña", "Nilo Pena")
+  var coach = start("\r{down}o{down}o")
+  expect coach.press("")[1] == "On: Nilo Pena, Jun Reyes"
+  expect numbers(coach.press(""), "This combination") == "7:17 15 6"
+  correct("2026-11-21", "Nilo Pena", "Nilo Peña")
+  lines = coach.press("r")
+  heading = lines.find_where(line => line.starts_with("# Player")) else panic("there's no list")
+  expect lines[heading + 1..].find_where(line => line.contains(" For: ")) == 9
+  expect not lines.join(" ").contains("*") and lines[1] == "On: Jun Reyes"
+  expect numbers(lines, "This combination") == "67:52 135 83"
+
+  correct("2026-11-21", "Nilo Peña", "Nilo Pena")
+  expect coach.press("r")[1] == "On: Jun Reyes"
+}
+
+test "if my team is on no sheet, I'm at the list of teams, with nothing chosen" {
+  copy_samples()
+  var coach = start("{down}{down}\r3" + each("", "o", "g ", "l\r", "\r\r", escape))
+  take_out("2026-11-14")
+  expect coach.press("r") == [
+    "Five on the Floor › Choose a team Read 2 sheets",
+    "Team Games",
+    "Sampaloc Suns 2",
+    "Tondo Tides 2",
+    "enter open r reread q quit",
+  ]
+  lines = coach.press("{up}\r")
+  expect lines[1..3] == ["Any five players", "Time For Against +/- Per 40"]
+  expect numbers(lines, "Whole season") == "80:00 138 102"
+}
+
+test "a game stays left out when earlier ones go, and the filter is off once it's gone too" {
+  copy_samples()
+  var coach = start("\rg{down} {escape}")
+  take_out("2026-11-07")
+  lines = coach.press("r")
+  expect lines[2] == "1 of 2 games" and numbers(lines, "Filtered out") == "40:00 79 58"
+  take_out("2026-11-14")
+  expect numbers(coach.press("r"), "Filtered out") is none
+  copy_samples()
+  expect numbers(coach.press("r"), "Filtered out") is none
+}
+
+test "a game is known by its date, number and teams, and not by its file" {
+  copy_samples()
+  var coach = start("\rg{down} {escape}")
+  take_out("2026-11-14")
+  io.save("season/a.txt", "date 2026-11-14\nteam A SAMPALOC SUNS\nteam B Quiapo Bakers\nfinal 0-0")
+  io.save("season/b.txt", "date 2026-11-14\nteam A Sampaloc Suns\nteam B Aces\nfinal 0-0")
+  io.save(
+    "season/2026-11-14.txt",
+    "date 2026-11-14 game 2\nteam A Quiapo Bakers\nteam B Sampaloc Suns\nfinal 0-0",
+  )
+  lines = coach.press("rg")
+  expect lines[2] == "4 of 5 games"
+  expect lines.has("left out 2026-11-14 Quiapo Bakers 0-0 0:00 at 0-0 0:00")
+}

@@ -9,6 +9,7 @@ import ./games_page
 import ./loader { Problems }
 import ./players_page
 import ./plays_page
+import ./reread
 import ./season { Season }
 import ./sheet { Sheet }
 import ./shortcuts { Shortcuts }
@@ -75,7 +76,7 @@ fn read_again(edit app: App, load: fn() -> List<Sheet> fails Problems) {
     return
   }
 
-  app = App.new(sheets)
+  app = reread.resume(app, sheets)
   app.notice = :read(app.sheets.size)
 }
 
