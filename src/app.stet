@@ -67,7 +67,7 @@ pub type App {
   pub readonly report: Report,
   pub screen: Screen = Screen { page: :teams },
   pub notice: Notice? = none,
-  earlier: List<Screen> = [],  // The screens to go back through.
+  pub readonly earlier: List<Screen> = [],  // The screens to go back through.
 }
   // No numbers are left over from another team, filter or combination.
   claim identical(@season.value, Season.new(@sheets.value, @team.id))

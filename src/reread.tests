@@ -166,3 +166,155 @@ test "a game is known by its date, number and teams, and not by its file" {
   expect lines[2] == "4 of 5 games"
   expect lines.has("left out 2026-11-14 Quiapo Bakers 0-0 0:00 at 0-0 0:00")
 }
+
+test "with nothing changed, every page stays as it is, and Esc leads back as it did" {
+  copy_samples()
+  keys = each(tours[..8]).replace("\r", "{down}{down}\r").replace("g", "o3g{down} ") + down
+  var coach = start(keys + "r"), twin = start(keys)
+  expect coach.press("")[1..] == twin.press("")[1..]
+  for _ in 0..4 {
+    expect coach.selected() == twin.selected()
+    expect coach.press(escape) == twin.press(escape)
+  }
+}
+
+test "a corrected sheet changes the numbers at r, and no sooner" {
+  copy_samples()
+  var coach = start("\r{down.repeat(7)}o4")
+  expect numbers(coach.press(""), "This combination") == "0:11 0 0"
+  correct("2026-11-21", "3:50 B? for B14", "3:50 B21 for B14")
+  expect numbers(coach.press(up + down), "This combination") == "0:11 0 0"
+  lines = coach.press("r")
+  expect coach.selected().starts_with("ON 21 Kiko dela Rosa")
+  expect numbers(lines, "This combination") == "4:01 2 4"
+  expect numbers(lines, "Set aside") == "0:00 0 0"
+  expect lines.has("Best to add: Totoy Lim, 0.0 per 40 over 2:16 (a small sample)")
+}
+
+test "a stretch's plays go back to their list, and to its last row if it's now too short" {
+  copy_samples()
+  var coach = start("\ra")
+  expect coach.press(down.repeat(5))[2].starts_with("6 stretches")
+  expect coach.press("\r")[0].ends_with("› Plays")
+  correct("2026-11-21", "3:50 B? for B14", "3:50 B21 for B14")
+  expect coach.press("r")[1..3] == [
+    "Set aside, without five identifiable players",
+    "4 stretches: 10:00 played, 21 for, 15 against, +6",
+  ]
+  expect coach.selected().starts_with("2026-11-14 Quiapo Bakers 3 1:25 to 0:00")
+  expect numbers(coach.press(escape), "This combination") == "110:00 196 145"
+}
+
+const new_game = """
+  date 2026-11-10
+  team A Sampaloc Suns
+  A2 Lito Tan
+  A4 Jun Reyes
+  A5 Migs Santos
+  A7 Paolo Cruz
+  A9 Totoy Lim
+  team B Pasay Pilots
+  B1
+  period 1 10:00
+  starters A2 A4 A5 A7 A9
+  6:00 A4 three
+  2:00 B1 two
+  final 3-2
+  """
+
+test "a new game is kept, and the same game and player stay selected below it" {
+  copy_samples()
+  var coach = start("\r{down}og{down} ")
+  io.save("season/new.txt", new_game)
+  games = coach.press("r")
+  expect games[0].ends_with("› Games Read 4 sheets") and games[2] == "3 of 4 games"
+  expect games[6].starts_with("kept 2026-11-10 Pasay Pilots")
+  expect games[7].starts_with("left out 2026-11-14") and coach.selected() == games[7]
+
+  lines = coach.press(escape)
+  expect coach.selected().starts_with("ON 4 Jun Reyes")
+  expect numbers(lines, "This combination") == "56:31 92 53"
+  expect numbers(lines, "Filtered out") == "40:00 79 58"
+  expect numbers(lines, "Whole season") == "130:00 220 162"
+  _ = coach.press(up)
+  expect coach.selected().contains("2 Lito Tan")
+}
+
+test "a new game is kept even after v or s" {
+  copy_samples()
+  var coach = start("\rg{down}{down}" + each("v", "s"))
+  io.save("season/new.txt", new_game)
+  expect coach.press("r")[6].starts_with("kept 2026-11-10")
+}
+
+test "the selected team stays selected, even if it's not the one that was open" {
+  copy_samples()
+  var coach = start(each("{down}{down}", "{down}\r{escape}{down}"))
+  io.save("season/new.txt", new_game)
+  expect coach.press("r")[4] == "Pasay Pilots 1" and coach.selected() == "Quiapo Bakers 1"
+  take_out("2026-11-07")
+  take_out("2026-11-21")
+  expect coach.press("r")[4] == "Quiapo Bakers 1" and coach.selected() == "Quiapo Bakers 1"
+  take_out("2026-11-14")
+  expect coach.press("r")[3] == "Sampaloc Suns 1" and coach.selected() == "Sampaloc Suns 1"
+}
+
+test "a game's stretches follow it, and go back to the games once it's gone" {
+  copy_samples()
+  var coach = start("\r{down}og{down}\r")
+  before = coach.press("")
+  io.save("season/new.txt", new_game)
+  expect coach.press("r")[1..] == before[1..]
+  take_out("2026-11-14")
+  expect coach.press(each("r", "\rr"))[0].ends_with("› Games Read 3 sheets")
+  expect coach.selected().starts_with("kept 2026-11-21")
+  expect coach.press(escape)[0].ends_with("› 3 games")
+}
+
+test "a lineup's stretches go back to the lineups if any of its five is gone" {
+  copy_samples()
+  correct("2026-11-21", "Nilo Peña", "Nilo Pena")
+
+  // Either Nilo Pena is chosen, or he's just in the second lineup of the last game.
+  var coach = start(each("\r{down}o", "\rg{down}{down}s{escape}") + "l{down}\r")
+  expect coach.press("")[1].starts_with("On: Nilo Pena, ")
+  correct("2026-11-21", "Nilo Pena", "Nilo Peña")
+  expect coach.press(each("r", "\rr"))[0].ends_with("› Lineups Read 3 sheets")
+  expect coach.press(escape)[1] == "Any five players"
+}
+
+test "other lists of stretches stay open without a chosen player who's gone" {
+  copy_samples()
+  correct("2026-11-21", "Nilo Peña", "Nilo Pena")
+  path = each("\r", "g{down}{down}\r")
+  var coach = start("\r{down}o{down}o{path}")
+  correct("2026-11-21", "Nilo Pena", "Nilo Peña")
+  var afresh = start("\r{down}o{path}")
+  expect coach.press("r")[1..] == afresh.press("")[1..]
+}
+
+test "a lineup that no longer played stays open, with no stretches" {
+  copy_samples()
+  io.save("season/new.txt", new_game)
+  var coach = start("\r{down}ol\r")
+  io.save("season/new.txt", new_game.replace("starters A2", "starters"))
+  expect coach.press("r")[1..3] == [
+    "On: Lito Tan, Jun Reyes, Migs Santos, Paolo Cruz, Totoy Lim",
+    "0 stretches: 0:00 played, 0 for, 0 against, 0",
+  ]
+  expect coach.press(escape)[2].starts_with("0 lineups")
+}
+
+test "the selection stays in sight when many rows come or go above it" {
+  copy_samples()
+  var coach = start("\rg{down}")
+  days = List.filled_by(30, at => "2026-10-{(at + 1).zero_pad(2)}")
+  for day in days {
+    io.save("season/{day}.txt", new_game.replace("2026-11-10", day))
+  }
+
+  expect coach.press("r").has(coach.selected()) and coach.selected().starts_with("kept 2026-11-14")
+  for day in days { take_out(day) }
+  expect coach.press("r")[4].starts_with("kept 2026-11-07")
+  expect coach.selected().starts_with("kept 2026-11-14")
+}
