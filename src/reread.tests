@@ -73,13 +73,15 @@ test "r refuses a game that's there twice, and a folder that's empty or gone" {
   expect numbers(lines, "Whole season") == "120:00 217 160"
 }
 
-test "many problems are counted, and leave room for the page and its keys" {
+test "the first of many problems are shown whole, and leave room for the page and its keys" {
   copy_samples()
   var coach = start("\r3")
-  for number in 10..50 { io.save("season/{number}.txt", "oops") }
+  for number in 10..50 { io.save("season/{number}.txt", "") }
   lines = coach.press("r")
   expect lines[1].starts_with("The sheets have 40 problems")
-  expect lines[2] == "season/10.txt:1: a line can't begin with \"oops\""
+  expect lines[2..4].join(" ")
+    == "season/10.txt: this sheet may be cut short, and needs a \"final\" line, as in \"final 61-58\""
+  expect lines[6].starts_with("season/12.txt: ") and lines[6].ends_with("…")
   expect lines[7] == "Any five players" and lines.any(line => line.contains(" For: "))
   expect lines[23].ends_with("r reread escape back q quit")
 }

@@ -95,9 +95,12 @@ fn title(text: Str, notice: Notice?) {
 fn list_problems(problems: [Text]) {
   count = problems.size.with_noun("problem", "problems")
   ui.text("The sheets have {count}, so the numbers are still the old ones.", style: cells.caution)
-  ui.column(height: :at_most(problem_rows), () => {
-    for problem in problems { ui.text(problem, style: cells.caution) }
-  })
+
+  // As one text, it's cut off at its end. Separate ones would each be cut short.
+  ui.column(
+    height: :at_most(problem_rows),
+    () => ui.text(problems.join("\n"), style: cells.caution),
+  )
 }
 
 // Says whose numbers are on the page, and which filters are on.
