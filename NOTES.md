@@ -81,6 +81,7 @@
 - `r` takes in all the sheets or none, by rules 7 and 8. Whatever would stop the program from
   starting, even a folder that's now empty, leaves my numbers and my place as they were. Until my
   next key, the page says how many problems there are, and gives up to five lines to them.
+- A sheet that came from a pipe or a device is such a problem, since it can't be read twice.
 - After `r`, a lineup's stretches go back to the lineups if any of its five is on no roster, whether
   or not I chose him. If they just no longer played together, I stay, with no stretches.
 - `r` forgets a chosen player or a left-out game that's gone, so one that comes back later is new.

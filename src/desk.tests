@@ -1,6 +1,7 @@
 // Runs the view on a folder named season, which a test changes meanwhile, as an editor would.
 import io
 import extra/term_ui as ui
+import extra/tui { Frame }
 import ./app { App }
 import ./loader
 import ./screens
@@ -33,12 +34,14 @@ pub fn start(keys: Str, height: Int = 24) -> Desk {
 // Types the keys, and returns the lines on the screen, as `screens.press` does.
 pub fn Desk.press(edit self, keys: Str) -> List<Text> {
   @session.send_keys(keys, uses_alt: false)
-  frame = screens.render_with(edit @session, edit @app, () => loader.load(["season"]))
-  screens.lines_of(frame.text())
+  screens.lines_of(@render().text())
 }
 
 // Returns the row that's drawn as selected.
 pub fn Desk.selected(edit self) -> Text {
-  frame = screens.render_with(edit @session, edit @app, () => loader.load(["season"]))
-  screens.lines_of(ui.highlighted_text(frame)).join(" ")
+  screens.lines_of(ui.highlighted_text(@render())).join(" ")
+}
+
+fn Desk.render(edit self) -> Frame {
+  screens.render_with(edit @session, edit @app, () => loader.load(["season"], is_again: true))
 }

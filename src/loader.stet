@@ -7,15 +7,20 @@ import ./sheet { Sheet }
 pub data Problems { lines: List<Text> }
 
 // `files` has the file that each sheet came from.
-type Loader { sheets: List<Sheet> = [], files: List<Path> = [], problems: List<Text> = [] }
+type Loader {
+  sheets: List<Sheet> = [],
+  files: List<Path> = [],
+  problems: List<Text> = [],
+  is_again: Bool,
+}
   claim are_usable(@sheets)
 
 // Returns the sheets in order of date. It fails if any can't be used, since a season with a game
 // missing or doubled would look right and be wrong.
-pub fn load(sources: [Path]) -> List<Sheet> {
+pub fn load(sources: [Path], is_again: Bool = false) -> List<Sheet> {
   claim if succeeds { are_usable(result) }
 
-  var loader = Loader {}
+  var loader = Loader { is_again }
   for source in sources {
     loader.add_source(source) catch e { loader.problems.push(e.unquoted()) }
   }
@@ -49,6 +54,12 @@ fn is_folder(path: Path) -> Bool {
 
 fn Loader.add_file(edit self, path: Path) {
   file = path.display()
+
+  // A pipe has been used up, and to wait for more from it would freeze the screen.
+  if @is_again and io.stat(path)?.kind is some(:pipe | :char_device) {
+    return @problems.push("{file}: a pipe or a device can't be read again")
+  }
+
   text = io.read_text(path)
   game = reader.read(text) catch mistake {
     place = if mistake.line is some(line) { "{file}:{line}" } else { file }

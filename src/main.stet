@@ -27,7 +27,7 @@ const time_to_stop = 5s
 fn run_on_screen(edit app: App, sources: [Path]) -> ui.Ending {
   (ending, received) = terminal.full_screen(time_to_stop, screen => with ScreenIo = screen.io() {
     ui.run(edit app, (edit draft, edit provider) => with ui.View = edit provider {
-      view.show(edit draft, () => loader.load(sources))
+      view.show(edit draft, () => loader.load(sources, is_again: true))
     })
   })
 

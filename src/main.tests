@@ -36,6 +36,15 @@ test "r reads the sheets that were named, changes none, and loses no key behind 
   expect Fs.changes_tried == 0
 }
 
+test "r doesn't wait on a device that gave a sheet at the start" {
+  run_as_written()
+  Fs.write_file("/dev/feed", heading + "final 0-0")
+  Env.arguments = ["/dev/feed"]
+  Stdin.after(1s, "r")
+  Stdin.after(2s, "q")
+  expect main() == 0 and Stdout.out.contains("/dev/feed: a pipe or a device can't be read again")
+}
+
 test "Ctrl-C isn't a success" {
   run_as_written()
   Stdin.after(1s, "\x03")
