@@ -5,9 +5,10 @@ import settings
 import tasks
 import extra/tui
 
-// Runs the program on the folder named season. Each step types its keys, and then waits until the
-// screen shows its text.
-pub fn play(steps: [(Str, Str)]) {
+pub type Program { child: exec.Child, screen: tui.Pane }
+
+// Runs the program on the folder named season.
+pub fn start() -> Program {
   program = settings.program("PROGRAM") else panic("PROGRAM isn't set")
   options = exec.Start {
     input: :terminal,
@@ -18,18 +19,25 @@ pub fn play(steps: [(Str, Str)]) {
   }
 
   :started(child) = exec.start("{program} season", options) else panic("it didn't start")
-  terminal = Exec.stream(child, :input) else panic("it has no terminal")
-  var screen = tui.Pane.new(80, 24, 0)
+  Program { child, screen: tui.Pane.new(80, 24, 0) }
+}
+
+// Each step types its keys, and then waits until the screen shows its text.
+pub fn Program.play(edit self, steps: [(Str, Str)]) {
+  terminal = Exec.stream(@child, :input) else panic("it has no terminal")
   for (keys, text) in steps {
     terminal.add(keys.bytes)
-    wait_for(terminal, edit screen, text)
+    wait_for(terminal, edit @screen, text)
   }
+}
 
+pub fn Program.quit(take self) {
+  terminal = Exec.stream(@child, :input) else panic("it has no terminal")
   terminal.add("q".bytes)
 
   // Read to the end, since it can't end while the terminal's buffer is full.
   while tasks.limit_waits(10s, () => terminal.next()) is not none {}
-  if not exec.wait_for_end(child) is :exited(0) { panic("it didn't end cleanly") }
+  if not exec.wait_for_end(@child) is :exited(0) { panic("it didn't end cleanly") }
 }
 
 // Plays the program's output on `screen`, which is a terminal emulator, until that shows `text`.

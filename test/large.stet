@@ -24,7 +24,8 @@ fn main() {
   third = "period 3 10:00\n" + unnamed.repeat(2500) + "final 2500-0\n"
   io.save("season/long.txt", long.replace("2026-11-07", "1969-12-31") + third)
 
-  driver.play([
+  var program = driver.start()
+  program.play([
     ("", "Sampaloc Suns 2001"),
     ("\r", "Whole season 80030:00 {2000 * 74 + 2500} {2000 * 55}"),
     ("", "Nilo Pena 0, who first wore jersey 0 on 1970-01-01, or as 19 more."),
@@ -46,5 +47,17 @@ fn main() {
     ("", "filtered out = {2000 * 74 + 2500}"),
     ("", "filtered out = {2000 * 55}"),
     ("x", "unknown = {2000 * 55}"),
+    ("mg\x1b[Fs", "1 of 2,001 games · within 15"),
+    ("\r", "only {Date.from_day_number(1999)}"),
   ])
+
+  // Every game moves up by one, and the 1,999 that are left out stay so.
+  io.remove("season/long.txt")
+  program.play([
+    ("r", "Read 2,000 sheets"),
+    ("", "only {Date.from_day_number(1999)} 1 of 2,000 games"),
+    ("\x1b", "› Games"),
+    ("\x1b", "Whole season 80000:00 {2000 * 74} {2000 * 55}"),
+  ])
+  program.quit()
 }
