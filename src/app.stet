@@ -23,6 +23,7 @@ pub data Listing {
 
 fn Listing.new(source: Frozen<Season>, choice: Choice, group: Group, game: Size?) -> Listing {
   claim result.lists(source.stints, choice, group)
+  claim identical(result.choice, choice) and result.group == group and result.game == game
 
   Listing {
     source,
@@ -81,7 +82,8 @@ pub type App {
   )
   claim @report.is_true_of(@season.value, @kept.value)
 
-  // Nor are any warnings.
+  // Nor are any teams or warnings.
+  claim identical(@teams, league.teams(@sheets.value))
   claim identical(@aliases.value, alias.find(@sheets.value, @team.id))
 
 pub fn App.new(take sheets: List<Sheet>) -> App {
@@ -171,4 +173,37 @@ pub fn App.can_go_back(self) -> Bool { not @earlier.is_empty() }
 
 pub fn App.go_back(edit self) {
   if @earlier.pop() is some(screen) { @screen = screen }
+}
+
+// Whether the sheets, the team, the filter and the combination are the same.
+pub spec fn App.is_set_like(self, other: App) -> Bool {
+  identical(@sheets, other.sheets)
+    and identical(@team, other.team)
+    and identical(@filter, other.filter)
+    and identical(@season, other.season)
+    and identical(@kept, other.kept)
+    and identical(@report, other.report)
+}
+
+// Whether every page that's open was worked out from these sheets, under this filter.
+pub spec fn App.has_fresh_pages(self) -> Bool {
+  @is_fresh(@screen.page) and every screen in @earlier { @is_fresh(screen.page) }
+}
+
+spec fn App.is_fresh(self, page: Page) -> Bool {
+  match page {
+    :teams | :players => true  // These hold no numbers of their own.
+    :games(rows) => identical(
+      rows,
+      games.of_team(@team.id, @season.value, @sheets.value, @filter, @report.choice),
+    )
+    :fives(lineups) => identical(lineups, fives.within(@kept.value, @report.choice))
+    :stretches(listing) => if listing.game is some(game) {
+      stints = narrow.kept_in_game(@season.value, @sheets.value, @filter, game)
+      listing.lists(stints, @report.choice, :matching)
+    } else {
+      listing.lists(@kept.stints, listing.choice, listing.group)
+    }
+    :plays(_) => false  // A stretch may be gone, so its plays are never carried over.
+  }
 }

@@ -3,10 +3,24 @@
 import ./app { App, Listing, Page, Screen }
 import ./choice { Choice }
 import ./filter { Filter }
-import ./sheet { Member, Sheet }
+import ./league
+import ./sheet { Member, Player, Sheet }
 
 pub fn resume(before: App, take sheets: List<Sheet>) -> App {
   require not sheets.is_empty()
+
+  // An App's own claims tie the rest of its numbers to its sheets.
+  claim identical(result.sheets.value, old sheets) and result.has_fresh_pages()
+  claim if league.is_on_a_sheet(before.team.id, old sheets) {
+    result.team.id == before.team.id
+      and keeps_filter(result.filter, old sheets, before.filter, before.sheets.value)
+      and keeps_choice(result.report.choice, before.report.choice, result.season.players)
+  } else {
+    result.screen.page is :teams
+      and result.earlier.is_empty()
+      and not result.filter.is_on()
+      and result.report.choice.picks.is_empty()
+  }
 
   var app = App.new(sheets)
   screens = before.earlier + [before.screen]
@@ -16,6 +30,8 @@ pub fn resume(before: App, take sheets: List<Sheet>) -> App {
   app.set_filter(carried_filter(before.filter, before.sheets.value, app.sheets.value))
   app.choose(carried_choice(before.report.choice, app.season.players))
   for screen in screens[1..] {
+    invariant app.has_fresh_pages()
+
     if not reopen(edit app, screen.page, before) { break }
     app.screen.row = carried_row(screen, before, app)
   }
@@ -25,6 +41,9 @@ pub fn resume(before: App, take sheets: List<Sheet>) -> App {
 
 // Opens the page that takes the place of an old one. Returns false if there's none.
 fn reopen(edit app: App, page: Page, before: App) -> Bool {
+  claim if (old app).has_fresh_pages() { app.has_fresh_pages() }
+  claim app.is_set_like(old app)
+
   match page {
     :teams => panic("the list of teams is always the first page")
     :players => app.open(:players)
@@ -38,6 +57,9 @@ fn reopen(edit app: App, page: Page, before: App) -> Bool {
 }
 
 fn reopen_stretches(edit app: App, listing: Listing, before: App) -> Bool {
+  claim if (old app).has_fresh_pages() { app.has_fresh_pages() }
+  claim app.is_set_like(old app)
+
   if listing.game is some(was) {
     game = app.sheets.find_where(each => before.sheets[was].is_same_game(each)) else return false
     app.open_game(game)
@@ -87,6 +109,8 @@ fn nearest_row(row: Size, count: Size) -> Size {
 
 // A game's position changes when an earlier one is added or taken out.
 fn carried_filter(filter: Filter, before: [Sheet], sheets: [Sheet]) -> Filter {
+  claim keeps_filter(result, sheets, filter, before)
+
   var left_out = Set<Size>()
   for at, game in sheets {
     if filter.left_out.any(was => before[was].is_same_game(game)) { left_out.add(at) }
@@ -97,7 +121,30 @@ fn carried_filter(filter: Filter, before: [Sheet], sheets: [Sheet]) -> Filter {
 
 // Leaves out anyone who's no longer among the players.
 fn carried_choice(choice: Choice, players: [Member]) -> Choice {
+  claim keeps_choice(result, choice, players)
+
   var carried = copy choice
   carried.picks.retain((player, _) => players.any(member => member.player == player))
   carried
+}
+
+// Whether just the same games are left out, and the other three filters are as they were.
+spec fn keeps_filter(now: Filter, sheets: [Sheet], was: Filter, before: [Sheet]) -> Bool {
+  now.periods == was.periods
+    and now.window == was.window
+    and now.gap == was.gap
+    and (every at in now.left_out { at < sheets.size })
+    and every at, game in sheets {
+      now.left_out.has(at) == any position, earlier in before {
+        was.left_out.has(position) and earlier.is_same_game(game)
+      }
+    }
+}
+
+// Whether each of these players is chosen as he was, and nobody else is chosen.
+spec fn keeps_choice(now: Choice, was: Choice, players: [Member]) -> Bool {
+  every player: Player {
+    now.picks.get(player)
+      == if sheet.is_listed(player, players) { was.picks.get(player) } else { none }
+  }
 }

@@ -117,6 +117,14 @@ pub fn Sheet.side_of(self, team: TeamId) -> Side? {
 }
 
 pub fn Sheet.is_same_game(self, other: Sheet) -> Bool {
+  // The reader refuses a team that plays itself.
+  claim if other.a.id != other.b.id {
+    teams = (@a.id, @b.id)
+    result
+      == ((@date, @number) == (other.date, other.number)
+        and (teams == (other.a.id, other.b.id) or teams == (other.b.id, other.a.id)))
+  }
+
   @date == other.date
     and @number == other.number
     and @side_of(other.a.id) is not none
