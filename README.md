@@ -33,8 +33,8 @@ best 14 Dodong Abad           7:23  18-13  +5  +27.1      1:32   0-2  -2  -52.2
 
 Migs Santos  For:     166 on + 28 off + 23 unknown = 217
 all season   Against: 120 on + 21 off + 19 unknown = 160
-o on  f off  b add best  c clear  enter stretches  l lineups  a set aside
-g games  1-9 periods  t clock  m score  x clear filters  escape back  q quit
+o on  f off  b add best  c clear  x clear filters  enter stretches  a set aside
+l lineups  g games  1-9 periods  t clock  m score  r reread  escape back  q quit
 ```
 
 Each player's row shows how the rest of your combination did with him on, and then with him off.
@@ -50,6 +50,7 @@ Each player's row shows how the rest of your combination did with him on, and th
 | `a` | List the stretches that are set aside, and why |
 | `g`, `1` to `9`, `t`, `m` | Filter by game, period, clock or score |
 | `x` | Clear the filters |
+| `r` | Read the sheets again, and keep your place |
 | Esc, `q` | Go back, or quit |
 
 ### Filters
@@ -92,6 +93,24 @@ On the court                                          Time   Score  +/-  Per 40
 
 Or go back and build a five with `b`, which adds the best teammate in that play, starting here with
 Paolo Cruz. Watch the time, since a basket or two decides the rate over a few minutes.
+
+### Correcting sheets as you go
+Keep the program open beside your editor. `r`, on any page, reads the sheets and folders that you
+named again, with any sheet that was corrected, put in a folder or taken out. The page says, as in
+"Read 3 sheets", until your next key. Nothing is read again unless you press `r`.
+
+- You stay on the same page, except that a stretch's plays go back to their list. Esc leads back as
+  it did before.
+- The same team, player or game stays selected. If it's gone, and among lineups and stretches, the
+  selection keeps its position, or goes to the last row.
+- Your chosen players and your filters stay. A game that you left out is still left out, and a new
+  one is kept, even after `v` or `s`. To correct a game's date or a team's name makes it a new game.
+- A player who's no longer on any of your rosters is no longer chosen. The stretches of a lineup
+  that had him, or of a game that's gone, go back to the list of lineups or games.
+- If your team is on no sheet now, you go to the list of teams, with nothing chosen and no filter.
+
+If any sheet can't be used, such as one that you haven't finished typing, none is taken in. The page
+names the file and the line, and keeps its old numbers. Mend the sheet, and press `r` again.
 
 ### One player under two names
 A misspelled or missing name makes a second player, who's counted as off for the first one's games.
@@ -204,6 +223,11 @@ unknown.
   under the other three filters, and Enter opens just the combination's parts there.
 - A warning about names changes none of the above, which holds whoever is marked. The warnings are
   never left over from another team.
+- After `r` has taken in the sheets, no number is left over from the old ones, on your page or on
+  any that Esc leads back to. Each is worked out from the new sheets, as it is after a fresh start.
+- If your team is still on a sheet, `r` keeps it, its filters on periods, clock and score, and each
+  chosen player who's still listed, and chooses nobody else. Just the same games are left out.
+  Otherwise you're at the list of teams, with nothing chosen and no filter on.
 - No two loaded sheets have the same date, game number and teams. In each, the clock counts down and
   every named player is on his team's roster, which the proofs about seconds and lineups rely on.
 
@@ -226,10 +250,15 @@ They don't rule out a crash, or a program that refuses every sheet or sets every
 - That a part ends only where something is left out, and that it lists all its plays that score
   nothing. Random games under random filters are compared with a replay of every second and play.
 - That the keys set the right filters, and that the list of games follows when they're cleared.
+- Which page `r` leaves you on, whose stretches it lists, and which row is selected. Random changes
+  to random leagues are compared with starting afresh and making the same choices.
+- That `r` changes nothing if a sheet can't be used, and that no other key reads the sheets.
 - The order of the lists, the tie that goes to the lower jersey, the keys and all that's drawn.
 - The built program, on the samples and on a season of 2,000 games.
 
 That each free throw has a foul is checked as a sheet is read, and again as its period is cut up.
+The program can't change a sheet: package.stet only lets it read, which the build and the runtime
+both check.
 
 ## Where the code is
 In src/, `loader` and `reader` turn files into a `sheet`. `court` infers the lineups from each play's
@@ -237,4 +266,5 @@ In src/, `loader` and `reader` turn files into a `sheet`. `court` infers the lin
 fouls, `stretch` cuts up a period and `season` gathers a team's stretches. `narrow` keeps those
 that a `filter` asks for, and `sieve` cuts each into parts. `choice`, `report`, `teammate`, `fives`
 and `games` work out the numbers, and `alias` finds the names that may be one player's. `app` holds
-what's open, and `view`, `shortcuts` and the `_page` files draw it.
+what's open, `reread` carries that over to new sheets, and `view`, `shortcuts` and the `_page` files
+draw it.
