@@ -189,50 +189,62 @@ unknown.
   five get them.
 
 ## What's proved
+The proofs start from the plays as they were read, and stop at the numbers that the pages are given.
+They take each name to be one player or team, so a game that's entered again with a misspelled team
+counts twice. They don't rule out a crash, or a program that refuses every sheet or sets every
+stretch aside.
+
+### The totals
 - A player's points on, off, unknown and filtered out add up to the team's total from the sheets'
-  plays. So do the points against and the time, and so do a combination, the other lineups, what's
-  set aside and what's filtered out, which is worked out as the total less what's kept.
-- With no filter on, a stretch runs from one of its team's substitutions to the next, or to either
-  end of the period. Each second of a period is in just one stretch.
-- A play counts in the stretch where it happened. A free throw counts in that of the other team's
-  latest foul of its kind at that time.
-- With no filter on, a stretch holds just the plays that count in it, each once and in the sheet's
-  order, even those that score nothing. A lineup with no time and no points may be left out, and its
-  fouls with it.
-- If a period's plays are true, a stretch's players were on the court for each of its seconds and
-  plays, even if it has no plays, and the period isn't called a conflict. "True" includes that no
-  substitution is missing, though any may have a `?`.
-- A filter keeps nothing of a game that's left out, or of a period that isn't chosen when others
-  are. Of any other stretch, each second that passes the clock and the score is in just one part,
-  and no other second is in any. The parts hold only plays that pass, none twice, and all the points
-  of those plays.
-- A part has its stretch's five, or is set aside for the same reason. What follows is about these
-  parts, or the whole stretches if no filter is on.
+  plays. So do the points against, and the time.
+- A combination, the other lineups, what's set aside and what's filtered out add up to that total
+  too. In both sums, "filtered out" is worked out as the total less what's kept.
+- No two loaded sheets have the same date, game number and teams. In each, the clock counts down and
+  every named player is on his team's roster.
+
+### Stretches, before any filter
+- A stretch runs from one of its team's substitutions to the next, or to either end of the period.
+  Each second of a period is in just one stretch.
+- A play counts in the stretch where it happened. A free throw counts with the other team's latest
+  foul of its kind at that time.
+- A stretch holds just the plays that count in it, each once and in the sheet's order, even those
+  that score nothing. A lineup with no time and no points may be left out, and its fouls with it.
+- If a period's lines are true and no substitution is missing, a stretch's players really were on
+  the court for all of it, and the period isn't called a conflict. Any line may have a `?`.
+
+### Filters
+Cutting the season down is proved. That it's done whenever a filter is on is only tested.
+- Nothing is kept of a game that's left out, or of a period that isn't chosen when others are.
+- Any other stretch is cut into parts. Each second that passes the filters on clock and score is in
+  just one part, and no other second is in any. The parts hold only plays that pass, none twice, and
+  all the points of those plays.
+- A part has its stretch's five, or is set aside for the same reason.
+
+### Combinations
+Under a filter, a stretch here means a kept part.
 - A stretch matches a combination just when it has five known players, with everyone chosen as on
   and nobody chosen as off. The combination's numbers are the sums of the stretches that match, and
   those are the ones that it opens into.
 - Everyone in a five has a row. His "on" is the sum of the stretches that have him and fit the rest
-  of the combination, and his "off" of those that fit without him. The rows are never left over from
-  another team, filter or combination.
-- A teammate is suggested just when an unchosen one has time with the combination. Going by the
-  stretches, he has such time, and no other ranks higher on minutes and rate by the rule in
-  NOTES.md. A rate is the margin per 40 minutes to the nearest tenth.
+  of the combination, and his "off" of those that fit without him.
+- A teammate is suggested just when someone you haven't chosen has time with the combination. The
+  suggested one has such time, and nobody ranks higher on minutes and rate by the rule in NOTES.md.
+  A rate is the margin per 40 minutes, to the nearest tenth.
 - The lineups in a combination add up to it. Each of its stretches is under just one lineup, and a
   lineup's numbers are the sums of just the stretches that it opens into.
-- The list of games has each of the team's games once. A game's numbers are the sums of its parts
-  under the other three filters, and Enter opens just the combination's parts there.
-- A warning about names changes none of the above, which holds whoever is marked. The warnings are
-  never left over from another team.
-- After `r` has taken in the sheets, no number is left over from the old ones, on your page or on
-  any that Esc leads back to. Each is worked out from the new sheets, as it is after a fresh start.
-- If your team is still on a sheet, `r` keeps it, its filters on periods, clock and score, and each
-  chosen player who's still listed, and chooses nobody else. Just the same games are left out.
-  Otherwise you're at the list of teams, with nothing chosen and no filter on.
-- No two loaded sheets have the same date, game number and teams. In each, the clock counts down and
-  every named player is on his team's roster, which the proofs about seconds and lineups rely on.
+- The list of games has each of the team's games once. The combination's numbers in a game are the
+  sums of the stretches that it opens into there, under the other three filters.
+- The players' rows are never left over from another team, filter or combination.
+- A warning about names changes none of the above, and is never left over from another team.
 
-The proofs start from the plays as they were read, and stop at the numbers that the pages are given.
-They don't rule out a crash, or a program that refuses every sheet or sets every stretch aside.
+### Reading the sheets again
+- Once `r` has taken in the sheets, the times and points on your page, and on any that Esc leads
+  back to, are worked out from the new sheets, as after a fresh start. That your team's count of
+  games follows too is only tested.
+- If your team is still on a sheet, `r` keeps it, and your filters on periods, clock and score. It
+  keeps each chosen player who's still listed, and chooses nobody else. A game is left out just if
+  one with its date, number and teams was before.
+- If your team is on no sheet, you're at the list of teams, with nothing chosen and no filter on.
 
 ## What's only tested
 - That every contradiction is noticed, at the right line. It's compared with a search of every
@@ -249,9 +261,11 @@ They don't rule out a crash, or a program that refuses every sheet or sets every
   Every stretch of random games is opened, with every kind of play and the team on either side.
 - That a part ends only where something is left out, and that it lists all its plays that score
   nothing. Random games under random filters are compared with a replay of every second and play.
-- That the keys set the right filters, and that the list of games follows when they're cleared.
-- Which page `r` leaves you on, whose stretches it lists, and which row is selected. Random changes
-  to random leagues are compared with starting afresh and making the same choices.
+- That the keys set the right filters, that each applies whenever it's on, and that the list of
+  games follows when they're cleared.
+- That `r` takes in the files as they are now, which page it leaves you on, whose stretches it
+  lists, which row is selected, and the count of games. Random changes to random leagues are
+  compared with starting afresh and making the same choices.
 - That `r` changes nothing if a sheet can't be used, and that no other key reads the sheets.
 - The order of the lists, the tie that goes to the lower jersey, the keys and all that's drawn.
 - The built program, on the samples and on a season of 2,000 games.
