@@ -1,5 +1,41 @@
 # Reviews
 
+## 2027-01-09, at bb0e240
+**No bug found.** This looked where the review below didn't, in the built program on a terminal.
+
+- **The pages behind a combination.** 15,000 random keys in 100 leagues, a quarter of them with
+  about 40 games, against a separate replay of every second and play. Every row shown of the
+  lineups, stretches, set-aside stretches, plays and games agreed at 80 by 24, and so did the
+  selection. No number was cut off. The sheets had `?` in plays, but not in substitutions.
+- **`r` on those pages.** 1,200 of the keys were `r`, mostly after sheets were added, rewritten or
+  removed. The page, the row and the way back agreed. Another 1,200 in a row, with 45 games, didn't
+  grow the memory or the open files.
+- **The terminal.** Clicks, the wheel, paging, a paste, resizing, no color, signals, input or output
+  that's a pipe, and Ctrl-Z to correct a sheet, followed by `fg` and `r`.
+- **Games and names.** A short-handed team, a late arrival, two games on one day, long names that
+  begin alike, and six bad sheets listed on an already full page.
+
+### For the owner to decide
+Each of these follows README.md or NOTES.md, and could still mislead a coach. The three questions in
+the review below are still open.
+
+1. **Should a roster's `?` mean that the name isn't known?** It means that in a play, but on a
+   roster it's a name. In the samples, write `A21 ?` for Kiko on 2026-11-07, and `B23 ?` for Benjie
+   on 2026-11-14. The two become one player, "?", with 10:33 at 13-16, and nobody has a `*`. Two
+   nameless players who each wore 21 become one in the same way, as NOTES.md says.
+2. **Should the page keep saying that its numbers are old?** On 2026-11-21, mistype a correction as
+   `3:50 B21 for B41`, and press `r` and then Down. The problem goes at that key, and nothing then
+   shows that the sheets weren't taken in.
+3. **Should a folder's other files be mentioned?** Save the sheet for 2026-11-14 without `.txt`, and
+   the Suns' season is 2 games at 138-102. A sheet in a subfolder, such as `playoffs`, is passed
+   over too. Only the counts of games and sheets show it.
+4. **Should the selected game's opponent be named in full?** At 80 columns, once any game is a
+   "game 2", the list of games shows both Barangay San Antonio Tides and Barangay San Antonio Bakers
+   as "Barangay San Anton…". That's where `v` picks an opponent. A stretch's plays cut both teams to
+   "Barangay San An…" at any width, and only the dimming tells them apart.
+5. **Should a forfeit be allowed?** A sheet with no plays and `final 20-0` is refused, so the
+   program doesn't start until it's taken out of the folder.
+
 ## 2027-01-09, at 0789aa9
 **No bug found.** All of this was tried in the built program, on a terminal.
 
