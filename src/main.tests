@@ -86,3 +86,19 @@ test "it doesn't start with a sheet that's cut short" {
   message = "five: season/1.txt: this sheet may be cut short, and needs a \"final\" line"
   expect Log.lines.any(line => line.contains(message))
 }
+
+test "it doesn't start with a game that's entered again with one team misspelled" {
+  run_as_written()
+  (misspelled, on_both) = each(("Tondo Tides", "Sampaloc Suns"), ("Sampaloc Suns", "Tondo Tides"))
+  Fs.write_file("season/1.txt", opener)
+  copied = opener.utf8_lossy().replace(misspelled, misspelled.trim_suffix("s"))
+  Fs.write_file("season/copy.txt", copied)
+  Env.arguments = ["season"]
+  Stdin.after(2s, "q")
+  expect main() == 1
+  expect Stdout.out.is_empty()
+  [line] = Log.lines else panic("expected one problem")
+  for part in ["season/1.txt", "season/copy.txt", on_both, "another game number"] {
+    expect line.contains(part)
+  }
+}

@@ -73,6 +73,31 @@ test "r refuses a game that's there twice, and a folder that's empty or gone" {
   expect numbers(lines, "Whole season") == "120:00 217 160"
 }
 
+fn opener() -> Text { io.read_text("season/2026-11-07.txt") }
+
+test "r refuses a game that's entered again with one team misspelled" {
+  copy_samples()
+  var coach = start("\r")
+  (misspelled, on_both) = each(("Tondo Tides", "Sampaloc Suns"), ("Sampaloc Suns", "Tondo Tides"))
+  io.save("season/copy.txt", opener().replace(misspelled, misspelled.trim_suffix("s")))
+  lines = coach.press("r")
+  expect numbers(lines, "Whole season") == "120:00 217 160"
+  expect lines[2].starts_with("season/copy.txt: {on_both} ")
+}
+
+test "a team's second game of a day counts, and so does a game between two other teams" {
+  copy_samples()
+  other = opener().replace("Tondo Tides", "Pasay Pilots")
+  io.save("season/copy.txt", other.replace("date 2026-11-07", "date 2026-11-07 game 2"))
+  var coach = start("\r")
+  lines = coach.press("")
+  expect lines[0].ends_with("› 4 games") and numbers(lines, "Whole season") == "160:00 291 215"
+
+  io.save("season/copy.txt", other.replace("Sampaloc Suns", "Malate Kings"))
+  coach = start("")
+  expect coach.press("").has("Sampaloc Suns 3") and coach.press("").has("Malate Kings 1")
+}
+
 test "the first of many problems are shown whole, and leave room for the page and its keys" {
   copy_samples()
   var coach = start("\r3")
