@@ -82,13 +82,16 @@ fn Loader.add_file(edit self, path: Path) {
 spec fn are_usable(sheets: [Sheet]) -> Bool {
   every at, game in sheets {
     game.is_well_formed()
-      and every position, other in sheets { position == at or not repeats(game, other) }
+      and every position, other in sheets { position == at or not double_books(game, other) }
   }
 }
 
-spec fn repeats(game: Sheet, other: Sheet) -> Bool {
-  teams = (game.a.id, game.b.id)
+// Whether the two sheets put one team in two games at once.
+spec fn double_books(game: Sheet, other: Sheet) -> Bool {
   game.date == other.date
     and game.number == other.number
-    and (teams == (other.a.id, other.b.id) or teams == (other.b.id, other.a.id))
+    and (game.a.id == other.a.id
+      or game.a.id == other.b.id
+      or game.b.id == other.a.id
+      or game.b.id == other.b.id)
 }

@@ -1,3 +1,4 @@
+import random
 import system { FakeDisk }
 import unix { FileInfo }
 import ./fixtures { sheet_text }
@@ -61,4 +62,26 @@ test "a team can play more than once in a day" {
   Fs.write_file("day/3.txt", "date 2026-11-07\nteam A Suns\nteam B Bakers\nfinal 0-0")
   expect load(["day"]).map(game => game.date_text())
     == ["2026-11-07", "2026-11-07", "2026-11-07 game 2"]
+}
+
+const teams = ["Suns", "Tides", "Bakers", "Aces", "Kings"]
+const dates = ["2026-11-07", "2026-11-07 game 2", "2026-11-14"]
+
+test "a league is loaded whole, unless a team has two games with one date and number" (seed: u64) {
+  var rng = random.new(seed), booked = Set<(Text, Text)>(), has_clash = false
+  count = 1 + rng.below(5)
+  for at in 0..count {
+    var drawn = teams.map(team => "{team}")
+    rng.shuffle(edit drawn)
+    date = dates[rng.below(dates.size)]
+    for team in drawn[..2] {
+      if not booked.add((date, team)) { has_clash = true }
+    }
+
+    away = if rng.below(2) == 0 { drawn[1].upper_ascii() } else { drawn[1] }
+    Fs.write_file("season/{at}.txt", "date {date}\nteam A {drawn[0]}\nteam B {away}\nfinal 0-0")
+  }
+
+  expect problems_in(["season"]).is_empty() == not has_clash
+  if not has_clash { expect load(["season"]).size == count }
 }
