@@ -1,8 +1,7 @@
 # Notes
 
 ## Open questions
-- If I correct the date or the opponent's name of a game that I left out, should `r` still leave it
-  out? For now it's a new game, and is kept, since a game is known by its date, number and teams.
+None.
 
 ## Rules that must always hold
 1. A player's points on, off, unknown and filtered out add up exactly to my team's total on the
@@ -23,6 +22,7 @@
 13. Once the sheets have been read again, every number on every page is what I'd get by starting
     afresh and making the same choices.
 14. The program never changes a sheet.
+15. No team ever has two games counted with the same date and game number.
 
 ## Other rules
 - Each game is a plain text file that follows the paper sheet line by line, as README.md describes.
@@ -69,15 +69,14 @@
 - A free throw is in its foul's part, whatever is written between them. So one that's left out ends
   a part at its foul, and not at its own line.
 - `v` and `s` replace the choice of games, so they can keep a game that was left out. Opponents
-  match whatever their case. Games on one day go by their number, and then by the order they were
-  loaded.
+  match whatever their case. Games on one day go by their number.
 - The filter on games is on only while a game is left out. The one on periods is on while any is
   chosen, even one that no game has. A tenth or later period only counts when none is chosen.
 - While a filter is on, the list of chosen players and a warning about names are each cut off after
   two lines, so that six players still fit. The name beside the sums gives way to them.
 - `b` is always listed among the keys, and does nothing when nobody is suggested.
-- Two sheets are the same game if they have the same date, game number and teams. That's also how
-  `r` knows a game, whatever its file is called and whichever team is A.
+- `r` knows a game by its date, its number and both teams, whatever its file is called and whichever
+  team is A.
 - `r` takes in all the sheets or none, by rules 7 and 8. Whatever would stop the program from
   starting, even a folder that's now empty, leaves my numbers and my place as they were. Until my
   next key, the page says how many problems there are, and gives up to five lines to them.

@@ -173,7 +173,10 @@ Here Cruz, Lim and Garcia are inferred to have started, and the free throw count
 - A word that begins with `#` starts a remark, which runs to the end of its line, as in
   `A4 Jun Reyes # captain`. A `#` directly followed by a digit doesn't, so `Barangay #628` is a
   name, and so is `Jun Reyes #1 scorer`. A line that begins with `#` is always all remark.
-- If two teams meet twice in a day, write `date 2026-11-28 game 2` on the second sheet.
+- If a team plays twice in a day, write `date 2026-11-28 game 2` on the second sheet. Two sheets
+  with the same date and game number are refused if any team is on both, so that a game isn't
+  counted twice. A copy with another date or game number, or with both teams misspelled, isn't
+  noticed.
 
 If a sheet can't be read, the program names its file and any line at fault, and doesn't start. If
 its plays don't show five players for a stretch, or contradict each other, that play is set aside as
@@ -190,17 +193,17 @@ unknown.
 
 ## What's proved
 The proofs start from the plays as they were read, and stop at the numbers that the pages are given.
-They take each name to be one player or team, so a game that's entered again with a misspelled team
-counts twice. They don't rule out a crash, or a program that refuses every sheet or sets every
-stretch aside.
+They take each name to be one player or team, so a game that's entered again with both teams
+misspelled counts for two other teams. They don't rule out a crash, or a program that refuses every
+sheet or sets every stretch aside.
 
 ### The totals
 - A player's points on, off, unknown and filtered out add up to the team's total from the sheets'
   plays. So do the points against, and the time.
 - A combination, the other lineups, what's set aside and what's filtered out add up to that total
   too. In both sums, "filtered out" is worked out as the total less what's kept.
-- No two loaded sheets have the same date, game number and teams. In each, the clock counts down and
-  every named player is on his team's roster.
+- No team is on two loaded sheets with the same date and game number. In each sheet, the clock
+  counts down and every named player is on his team's roster.
 
 ### Stretches, before any filter
 - A stretch runs from one of its team's substitutions to the next, or to either end of the period.

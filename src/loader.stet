@@ -66,13 +66,17 @@ fn Loader.add_file(edit self, path: Path) {
     return @problems.push("{place}: {mistake.message}")
   }
 
-  if @sheets.find_where(earlier => earlier.is_same_game(game)) is some(at) {
+  for at, earlier in @sheets {
+    invariant every before in @sheets[..at] { not double_books(before, game) }
+
+    team = game.team_also_playing(earlier) else continue
     if io.is_same_file(@files[at], path) {
       return @problems.push("{file}: this sheet is named twice")
     }
 
-    advice = "If they played twice that day, add \"game 2\" after the date."
-    return @problems.push("{file}: this is the same game as {@files[at].display()}. {advice}")
+    clash = "{team.name} already has a game on {game.date_text()}, in {@files[at].display()}"
+    advice = "give one sheet another game number, as in \"game 2\" after the date"
+    return @problems.push("{file}: {clash}. If that team really played twice, {advice}.")
   }
 
   @sheets.push(game)

@@ -47,7 +47,8 @@ test "a game isn't counted twice, even from the other team's copy" {
   Fs.write_file("theirs.txt", "date 2026-11-07\nteam A TIDES\nteam B Suns\nfinal 0-0")
   expect problems_in(["ours.txt", "ours.txt"]) == ["ours.txt: this sheet is named twice"]
   [problem] = problems_in(["ours.txt", "theirs.txt"]) else panic("expected one problem")
-  expect problem.starts_with("theirs.txt: this is the same game as ours.txt.")
+  expect problem
+    == "theirs.txt: TIDES already has a game on 2026-11-07, in ours.txt. If that team really played twice, give one sheet another game number, as in \"game 2\" after the date."
 }
 
 test "a sheet that's named in two ways isn't taken for a second game" {
@@ -59,9 +60,9 @@ test "a sheet that's named in two ways isn't taken for a second game" {
 test "a team can play more than once in a day" {
   Fs.write_file("day/1.txt", "date 2026-11-07 game 2\nteam A Suns\nteam B Tides\nfinal 0-0")
   Fs.write_file("day/2.txt", "date 2026-11-07\nteam A Suns\nteam B Tides\nfinal 0-0")
-  Fs.write_file("day/3.txt", "date 2026-11-07\nteam A Suns\nteam B Bakers\nfinal 0-0")
+  Fs.write_file("day/3.txt", "date 2026-11-07 game 3\nteam A Suns\nteam B Bakers\nfinal 0-0")
   expect load(["day"]).map(game => game.date_text())
-    == ["2026-11-07", "2026-11-07", "2026-11-07 game 2"]
+    == ["2026-11-07", "2026-11-07 game 2", "2026-11-07 game 3"]
 }
 
 const teams = ["Suns", "Tides", "Bakers", "Aces", "Kings"]

@@ -64,7 +64,11 @@ test "r refuses a game that's there twice, and a folder that's empty or gone" {
   copy_samples()
   var coach = start("\r")
   io.save("season/copy.txt", io.read("season/2026-11-07.txt"))
-  expect coach.press("r")[2].starts_with("season/copy.txt: this is the same game as season/2026-11")
+  expect coach.press("r")[2..4]
+    .join(" ")
+    .starts_with(
+      "season/copy.txt: Sampaloc Suns already has a game on 2026-11-07, in season/2026-11-07.txt."
+    )
   for name in io.list_names("season") { io.remove("season/{name}") }
   expect coach.press("r")[2] == "season: there are no .txt sheets in this folder"
   io.remove("season")
@@ -184,14 +188,21 @@ test "a game is known by its date, number and teams, and not by its file" {
   var coach = start("\rg{down} {escape}")
   take_out("2026-11-14")
   io.save("season/a.txt", "date 2026-11-14\nteam A SAMPALOC SUNS\nteam B Quiapo Bakers\nfinal 0-0")
-  io.save("season/b.txt", "date 2026-11-14\nteam A Sampaloc Suns\nteam B Aces\nfinal 0-0")
   io.save(
     "season/2026-11-14.txt",
     "date 2026-11-14 game 2\nteam A Quiapo Bakers\nteam B Sampaloc Suns\nfinal 0-0",
   )
   lines = coach.press("rg")
-  expect lines[2] == "4 of 5 games"
+  expect lines[2] == "3 of 4 games"
   expect lines.has("left out 2026-11-14 Quiapo Bakers 0-0 0:00 at 0-0 0:00")
+}
+
+test "a game that's left out is a new one, and is kept, once its date or opponent is corrected" {
+  copy_samples()
+  var coach = start("\rg{down} ")
+  (wrong, right) = each(("date 2026-11-14", "date 2026-11-15"), ("Quiapo Bakers", "Aces"))
+  correct("2026-11-14", wrong, right)
+  expect coach.press("r").count(line => line.starts_with("kept")) == 3
 }
 
 test "with nothing changed, every page stays as it is, and Esc leads back as it did" {

@@ -99,7 +99,7 @@ pub spec fn Period.counts_down(self) -> Bool {
   }
 }
 
-// `number` tells apart the games that the same teams play on one day.
+// `number` tells apart the games that a team plays on one day.
 pub data Sheet { date: Date, number: Int, a: Team, b: Team, periods: List<Period> }
 
 pub fn Sheet.date_text(self) -> Text {
@@ -129,6 +129,18 @@ pub fn Sheet.is_same_game(self, other: Sheet) -> Bool {
     and @number == other.number
     and @side_of(other.a.id) is not none
     and @side_of(other.b.id) is not none
+}
+
+// Returns a team that's on the other sheet too, if that has the same date and game number.
+pub fn Sheet.team_also_playing(self, other: Sheet) -> read Team? {
+  if @date != other.date or @number != other.number { return none }
+  if other.side_of(@a.id) is not none {
+    @a
+  } else if other.side_of(@b.id) is not none {
+    @b
+  } else {
+    none
+  }
 }
 
 // What the reader makes sure of.
