@@ -66,6 +66,27 @@ test "a player with no name is marked too, even when he's the best to add or is 
   expect warning(chosen) == "* May be the same player as #4, who first wore jersey 4 on 2026-11-07."
 }
 
+test "two players whose names are just question marks are known by their jerseys" {
+  sheets = samples([
+    ("2026-11-07", "A21 Kiko dela Rosa", "A21 ?"),
+    ("2026-11-14", "B23 Benjie Ocampo", "B23 ??"),
+  ])
+  lines = screens.after(sheets, ["\r{down.repeat(7)}"])
+  expect App.new(sheets).season.players.size == 11
+  expect has_row(lines, "21 * #21 0:11 0-0 ")
+  expect warning(lines)
+    == "* May be the same player as Kiko dela Rosa, who first wore jersey 21 on 2026-11-14."
+
+  last = screens.after(sheets, ["\r{down.repeat(10)}"])
+  expect has_row(last, "23 * #23 10:22 13-16 ")
+  expect marked(last).sorted() == ["21 #21", "21 Kiko dela Rosa", "23 #23", "23 Benjie Ocampo"]
+}
+
+test "any other name with a question mark is a name" {
+  sheets = samples([("2026-11-07", "A21 Kiko dela Rosa", "A21 Kiko?")])
+  expect has_row(screens.after(sheets, ["\r{down.repeat(7)}"]), "21 * Kiko? 0:11 0-0 ")
+}
+
 test "another player counts once, however many jerseys they shared" {
   rosters = ["A10 Ben\nA4 Caloy", "A4 Ben", "A4 Ana", "A10 Ana"]
   sheets = List.filled_by(rosters.size, at => {
