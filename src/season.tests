@@ -1,3 +1,4 @@
+import random
 import ./fixtures
 import ./reader
 
@@ -49,4 +50,21 @@ test "five new players after one substitution count for no five" {
     """)
   stints = Season.new([game], TeamId.named("Suns")).stints
   expect stints.map(stint => stint.stretch.lineup) == [:conflict(26), :conflict(26)]
+}
+
+const name_parts = ["?", "?", " ", "Jun", "."]
+
+test "two jerseys are one player only if the rosters give both the same real name" (seed: u64) {
+  var rng = random.new(seed), sheets = List<Sheet>(), expected = Set<Text>()
+  for day in 1..=9 {
+    jersey = rng.below(4)
+    name = List.filled_by(rng.below(4), _ => name_parts[rng.below(name_parts.size)]).join("")
+    is_real = name.contains("Jun") or name.contains(".")
+    expected.add(if is_real { name.words().list().join(" ") } else { "#{jersey}" })
+    roster = "team A Suns\nA{jersey} {name}\nteam B Tides"
+    sheets.push(reader.read("date 2026-11-0{day}\n{roster}\nfinal 0-0"))
+  }
+
+  players = Season.new(sheets, TeamId.named("Suns")).players
+  expect players.map(member => member.name).sorted() == expected.keys().sorted()
 }
