@@ -53,6 +53,7 @@ None.
 - Names match whatever their case. A player with no name is known by his jersey, as "#3", so two
   nameless players who wore one jersey are one. The stretches show the jerseys worn that day, and
   the other pages each player's latest.
+- Question marks with spaces between them, as in `A21 ? ?`, are no name either.
 - For the warning about names, a player wore a jersey if a roster lists him with it, even if he
   didn't play. Jerseys match as they're written, so 0 and 00 differ, and so do 7 and 07.
 - That warning names the other player with the earliest game in a shared jersey, and counts each

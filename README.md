@@ -162,6 +162,7 @@ Here Cruz, Lim and Garcia are inferred to have started, and the free throw count
 
 - A player is a team's letter and a jersey. Write `A?` when the sheet doesn't say who it was. A name
   is optional, but spell it the same way on every sheet, since that's how a player is recognized.
+  A name that's nothing but question marks means that none is given, so `A21 ?` is listed as "#21".
 - `period` gives a period's number and length, and the clock counts down from there. Overtime is
   just the next period.
 - `starters` is optional, and can list just those that you know.

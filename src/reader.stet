@@ -133,7 +133,7 @@ fn Draft.read_member(edit self, tag: Tag, words: [Str]) {
   if tag.jersey == "?" { fail bad("a listed player needs a jersey number") }
   letter = tag.side.letter
   edit team = @team(tag.side) else fail bad("\"team {letter}\" has to come before its players")
-  name = if words.is_empty() { "#{tag.jersey}" } else { words.join(" ") }
+  name = if gives_name(words) { words.join(" ") } else { "#{tag.jersey}" }
   player = Player.named(name)
   for member in team.roster {
     if member.jersey == tag.jersey { fail bad("{letter}{tag.jersey} is listed twice") }
@@ -142,6 +142,9 @@ fn Draft.read_member(edit self, tag: Tag, words: [Str]) {
 
   team.roster.push(Member { player, jersey: tag.jersey, name })
 }
+
+// Question marks alone say that the name isn't known.
+fn gives_name(words: [Str]) -> Bool { words.any(word => word.bytes.any(byte => byte != '?')) }
 
 fn Draft.read_period(edit self, words: [Str]) {
   number = @periods.size + 1

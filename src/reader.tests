@@ -27,6 +27,11 @@ test "case, spacing, comments and Windows line endings don't matter" {
   expect game.number == 2 and game.b.name == "Barangay #143" and game.a.id == TeamId.named("SUNS")
 }
 
+test "several players on one roster can have question marks for a name" {
+  roster = read(heading + "B5 ?\nB6 ? # smudged\nB7 ?? ?\nB8 ? Ramos\nfinal 0-0").b.roster
+  expect roster[2..].map(member => member.name) == ["#5", "#6", "#7", "? Ramos"]
+}
+
 test "0 and 00 are different jerseys" {
   expect read(heading + "A0 Nilo\nA00 Rey\nfinal 0-0").a.roster.size == 4
 }
