@@ -60,6 +60,32 @@ test "if a sheet can't be used, r says why, and changes nothing" {
   expect coach.press("r")[0].ends_with(" Read 3 sheets")
 }
 
+test "after a refused r, every page says that its numbers are old, until one succeeds" {
+  copy_samples()
+  var coach = start("\r")
+  correct("2026-11-21", "3:50 B? for B14", "3:50 B21 for B41")
+  lines = coach.press("r{down}")
+  expect lines[..2]
+    == ["Five on the Floor › Sampaloc Suns › 3 games Old numbers", "Any five players"]
+  expect numbers(lines, "This combination") == "106:10 194 141"
+  expect coach.press("r")[2].ends_with("B41 isn't listed on team B")
+  for (keys, page) in [
+    ("l", "Lineups"),
+    ("\r", "Stretches"),
+    ("\r", "Plays"),
+    (escape.repeat(3) + "g", "Games"),
+    (escape.repeat(2), "Choose a team"),
+  ] {
+    expect coach.press(keys)[0].ends_with("› {page} Old numbers")
+  }
+
+  correct("2026-11-21", "B21 for B41", "B21 for B14")
+  mended = coach.press("\rr")
+  expect mended[0] == "Five on the Floor › Sampaloc Suns › 3 games Read 3 sheets"
+  expect numbers(mended, "This combination") == "110:00 196 145"
+  expect coach.press(down)[0] == "Five on the Floor › Sampaloc Suns › 3 games"
+}
+
 test "r refuses a game that's there twice, and a folder that's empty or gone" {
   copy_samples()
   var coach = start("\r")
