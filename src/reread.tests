@@ -1,5 +1,6 @@
 // Changes the samples while the program runs, and presses r.
 import io
+import random
 import system { FakeDisk }
 import unix { FileInfo }
 import ./desk { copy_samples, correct, start, take_out }
@@ -381,4 +382,24 @@ test "the selection stays in sight when many rows come or go above it" {
   for day in days { take_out(day) }
   expect coach.press("r")[4].starts_with("kept 2026-11-07")
   expect coach.selected().starts_with("kept 2026-11-14")
+}
+
+const any_keys = ["r", "r", "r", "\r", "\r", escape, down, "g", "l", "a", "o", "3", "x", " ", "v"]
+
+test "whatever is pressed, the title's row says so just if the last r was refused" (seed: u64) {
+  var rng = random.new(seed), was_refused = false
+  copy_samples()
+  for date in ["2026-11-07", "2026-11-14", "2026-11-21"] {
+    correct(date, "Sampaloc Suns", "Sampaloc Suns" + " of Manila".repeat(8))
+  }
+
+  var coach = start("")
+  for _ in 0..30 {
+    is_broken = rng.below(2) == 0
+    if is_broken { io.save("season/bad.txt", "") } else { io.remove("season/bad.txt") }
+    coach.session.resize((20 + rng.below(100), 2 + rng.below(40)))
+    key = any_keys[rng.below(any_keys.size)]
+    if key == "r" { was_refused = is_broken }
+    expect coach.press(key)[0].ends_with(" Old numbers") == was_refused
+  }
 }
