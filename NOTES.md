@@ -23,6 +23,7 @@ None.
     afresh and making the same choices.
 14. The program never changes a sheet.
 15. No team ever has two games counted with the same date and game number.
+16. If my last `r` was refused, every page says so.
 
 ## Other rules
 - Each game is a plain text file that follows the paper sheet line by line, as README.md describes.

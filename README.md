@@ -110,7 +110,9 @@ named again, with any sheet that was corrected, put in a folder or taken out. Th
 - If your team is on no sheet now, you go to the list of teams, with nothing chosen and no filter.
 
 If any sheet can't be used, such as one that you haven't finished typing, none is taken in. The page
-names the file and the line, and keeps its old numbers. Mend the sheet, and press `r` again.
+keeps its old numbers, and names the file and the line until your next key. The title's row of every
+page then says "Old numbers" until an `r` succeeds. Press `r` to see the problems again, and once
+more when you've mended the sheet.
 
 ### One player under two names
 A misspelled or missing name makes a second player, who's counted as off for the first one's games.
@@ -271,6 +273,8 @@ Under a filter, a stretch here means a kept part.
   lists, which row is selected, and the count of games. Random changes to random leagues are
   compared with starting afresh and making the same choices.
 - That `r` changes nothing if a sheet can't be used, and that no other key reads the sheets.
+- That every page says "Old numbers" just while your last `r` was refused. Random keys are pressed
+  at random sizes, while a sheet breaks and is mended.
 - The order of the lists, the tie that goes to the lower jersey, the keys and all that's drawn.
 - The built program, on the samples and on a season of 2,000 games.
 

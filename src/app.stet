@@ -68,7 +68,8 @@ pub type App {
   pub readonly report: Report,
   pub screen: Screen = Screen { page: :teams },
   pub notice: Notice? = none,
-  pub readonly earlier: List<Screen> = [],  // The screens to go back through.
+  pub readonly has_old_numbers: Bool = false,  // Whether the last `r` was refused.
+  pub readonly earlier: List<Screen> = [],     // The screens to go back through.
 }
   // No numbers are left over from another team, filter or combination.
   claim identical(@season.value, Season.new(@sheets.value, @team.id))
@@ -86,6 +87,11 @@ pub type App {
   claim identical(@teams, league.teams(@sheets.value))
   claim identical(@aliases.value, alias.find(@sheets.value, @team.id))
 
+  // Old numbers stay marked until a new App is made from new sheets.
+  claim every method {
+    if old @has_old_numbers { @has_old_numbers }
+  }
+
 pub fn App.new(take sheets: List<Sheet>) -> App {
   require not sheets.is_empty()
 
@@ -94,6 +100,11 @@ pub fn App.new(take sheets: List<Sheet>) -> App {
   report = Report.new(season.value, season.value, Choice {})
   aliases = Frozen.of(alias.find(sheets, teams[0].id))
   App { sheets: Frozen.of(sheets), teams, team: teams[0], season, kept: season, aliases, report }
+}
+
+pub fn App.refuse_sheets(edit self, take problems: List<Text>) {
+  @notice = :refused(problems)
+  @has_old_numbers = true
 }
 
 pub fn App.open_team(edit self, team: Entry) {

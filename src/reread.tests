@@ -44,18 +44,20 @@ test "if a sheet can't be used, r says why, and changes nothing" {
   copy_samples()
   var coach = start(each(tours))
   before = coach.press("")
+  title = "{before[0]} Old numbers"
   take_out("2026-11-07")
   correct("2026-11-14", "final 58-79", "")
   correct("2026-11-21", "9:22 B11 foul", "9:22 B12 foul")
   lines = coach.press("r")
   expect lines[..5] == [
-    before[0],
+    title,
     "The sheets have 2 problems, so the numbers are still the old ones.",
     "season/2026-11-14.txt: this sheet may be cut short, and needs a \"final\" line, as",
     "in \"final 61-58\"",
     "season/2026-11-21.txt:29: B12 isn't listed on team B",
   ]
-  expect coach.press("z") == before
+  after = coach.press("z")
+  expect after[0] == title and after[1..] == before[1..]
 
   copy_samples()
   expect coach.press("r")[0].ends_with(" Read 3 sheets")

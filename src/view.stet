@@ -1,7 +1,7 @@
 // What's around every page, and the list of teams.
 import extra/term_ui as ui
 import extra/tui { Style }
-import ./app { App, Notice }
+import ./app { App }
 import ./cells { plain }
 import ./choice { Choice, Pick }
 import ./fives_page
@@ -31,22 +31,22 @@ pub fn show(edit app: App, load: fn() -> List<Sheet> fails Problems) {
   match app.screen.page {
     :teams => teams_page(edit app, edit keys)
     :players => {
-      title("{app.team.name} › {app.team.games.with_noun("game", "games")}", app.notice)
+      title("{app.team.name} › {app.team.games.with_noun("game", "games")}", app)
       heading(describe(app.report.choice, app.season.value), app)
       players_page.show(edit app, edit keys)
     }
     :games(rows) => {
-      title("{app.team.name} › Games", app.notice)
+      title("{app.team.name} › Games", app)
       heading(describe(app.report.choice, app.season.value), app)
       games_page.show(edit app, edit keys, rows)
     }
     :fives(lineups) => {
-      title("{app.team.name} › Lineups", app.notice)
+      title("{app.team.name} › Lineups", app)
       heading(describe(app.report.choice, app.season.value), app)
       fives_page.show(edit app, edit keys, lineups)
     }
     :stretches(listing) => {
-      title("{app.team.name} › Stretches", app.notice)
+      title("{app.team.name} › Stretches", app)
       subject = if listing.group is :set_aside {
         "Set aside, without five identifiable players"
       } else {
@@ -58,7 +58,7 @@ pub fn show(edit app: App, load: fn() -> List<Sheet> fails Problems) {
       stretches_page.show(edit app, edit keys, listing)
     }
     :plays(stint) => {
-      title("{app.team.name} › Plays", app.notice)
+      title("{app.team.name} › Plays", app)
       plays_page.show(edit app, stint)
     }
   }
@@ -71,25 +71,22 @@ pub fn show(edit app: App, load: fn() -> List<Sheet> fails Problems) {
 
 // This keeps the screen waiting. `ui.hand_over` would too, and would drop the keys typed meanwhile.
 fn read_again(edit app: App, load: fn() -> List<Sheet> fails Problems) {
-  sheets = load() catch problems {
-    app.notice = :refused(problems.lines)
-    return
-  }
-
+  sheets = load() catch problems { return app.refuse_sheets(problems.lines) }
   app = reread.resume(app, sheets)
   app.notice = :read(app.sheets.size)
 }
 
-// The count of sheets shares the title's row, since the players' page has none to spare.
-fn title(text: Str, notice: Notice?) {
+// What came of `r` shares the title's row, since the players' page has none to spare.
+fn title(text: Str, app: App) {
   ui.row(gap: 2, () => {
     ui.label("Five on the Floor › {text}", style: Style { color: :cyan, bold: true }, width: :fill)
-    if notice is some(:read(count)) {
+    if app.has_old_numbers { ui.label("Old numbers", style: cells.caution) }
+    if app.notice is some(:read(count)) {
       ui.label("Read {count.with_noun("sheet", "sheets")}", style: Style { color: :green })
     }
   })
 
-  if notice is some(:refused(problems)) { list_problems(problems) }
+  if app.notice is some(:refused(problems)) { list_problems(problems) }
 }
 
 fn list_problems(problems: [Text]) {
@@ -112,7 +109,7 @@ fn heading(subject: Str, app: App) {
 }
 
 fn teams_page(edit app: App, edit keys: Shortcuts) {
-  title("Choose a team", app.notice)
+  title("Choose a team", app)
   app.screen.row = cells.list("teams", team_columns, app.teams.size, app.screen.row, at => [
     plain(app.teams[at].name),
     plain("{app.teams[at].games}"),

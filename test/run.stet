@@ -42,6 +42,8 @@ fn main() {
     ("xa", "6 stretches: 13:50 played"),
     ("r", "2026-11-21.txt: this sheet may be cut short"),
     ("", "6 stretches: 13:50 played"),
+    ("\r", "Plays Old numbers"),
+    (escape, "Stretches Old numbers"),
   ])
 
   io.save(last, corrected)
