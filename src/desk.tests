@@ -8,7 +8,7 @@ import ./screens
 
 const samples = embed "../samples/"
 
-pub type Desk { pub app: App, pub session: ui.Session }
+pub type Desk { pub app: App, pub session: ui.Session, sources: List<Path> }
 
 pub fn copy_samples() {
   io.make_folders("season")
@@ -25,8 +25,9 @@ pub fn correct(date: Str, wrong: Str, right: Str) {
 pub fn take_out(date: Str) { io.remove("season/{date}.txt") }
 
 // Starts the program, and types the keys.
-pub fn start(keys: Str, height: Int = 24) -> Desk {
-  var desk = Desk { app: App.new(loader.load(["season"])), session: ui.Session.new((80, height)) }
+pub fn start(keys: Str, height: Int = 24, sources: [Path] = ["season"]) -> Desk {
+  app = App.new(loader.load(sources))
+  var desk = Desk { app, session: ui.Session.new((80, height)), sources }
   _ = desk.press(keys)
   desk
 }
@@ -43,5 +44,5 @@ pub fn Desk.selected(edit self) -> Text {
 }
 
 fn Desk.render(edit self) -> Frame {
-  screens.render_with(edit @session, edit @app, () => loader.load(["season"], is_again: true))
+  screens.render_with(edit @session, edit @app, () => loader.load(@sources, is_again: true))
 }
