@@ -1,5 +1,6 @@
 // What the pages say of the files and subfolders that aren't read.
 import io
+import random
 import system { FakeDisk }
 import unix { FileControl, FileInfo }
 import ./desk { copy_samples, correct, start }
@@ -60,4 +61,53 @@ test "a long list is cut off after two lines, and still has its count" {
   var coach = start("")
   [first, second] = note(coach.press("")) else panic("expected two lines")
   expect first.starts_with("Passed over 40: photo10.jpg, photo11.jpg,") and second.ends_with("…")
+}
+
+// What a folder may hold. Each is a sheet, or a subfolder with one in it.
+table Item      | prefix: Str | suffix: Str | is_folder: Bool | fate: Fate {
+  sheet         | ""          | ".txt"      | false           | :read
+  capitals      | ""          | ".TXT"      | false           | :read
+  bare          | ""          | ""          | false           | :passed_over
+  backup        | ""          | ".txt~"     | false           | :passed_over
+  subfolder     | ""          | ""          | true            | :passed_over
+  like_a_sheet  | ""          | ".txt"      | true            | :passed_over
+  hidden        | "."         | ".txt"      | false           | :hidden
+  hidden_folder | "."         | ""          | true            | :hidden
+}
+
+// What becomes of an item, unless it's named too.
+type Fate = read | passed_over | hidden
+
+test "all that's in the folders is read or is said to be passed over, unless it's hidden" (
+  seed: u64,
+) {
+  var rng = random.new(seed), sources: List<Path> = ["season", "cup"]
+  var games = 0, unread = List<Text>()
+  for month, folder in ["season", "cup"] {
+    for day, letter in ["a", "B", "c", "D", "e", "F"] {
+      item = if day == 2 { Item.sheet } else { Item.all[rng.below(Item.all.size)] }
+      name = "{item.prefix}{letter}{item.suffix}"
+      Fs.write_file(
+        "{folder}/{name}" + if item.is_folder { "/game.txt" } else { "" },
+        "date 2026-0{month + 1}-0{day + 1}\nteam A Suns\nteam B Tides\nfinal 0-0",
+      )
+      is_named = item.fate is not :read and rng.below(3) == 0
+      if is_named { sources.push("/here/{folder}/{name}") }
+      if is_named or item.fate is :read {
+        games += 1
+      } else if item.fate is :passed_over {
+        unread.push(name)
+      }
+    }
+  }
+
+  rng.shuffle(edit sources)
+  var coach = start("", sources: sources)
+  names = unread.sorted_by(name => name.lower_ascii()).join(", ")
+  said = if unread.is_empty() { "" } else { "Passed over {unread.size}: {names}" }
+  expect note(coach.press("")).join(" ") == said and coach.press("").has("Suns {games}")
+
+  more = if unread.is_empty() { "" } else { ", passed over {unread.size}" }
+  lines = coach.press("r")
+  expect lines[0].ends_with(" Read {games} sheets{more}") and note(lines).join(" ") == said
 }
