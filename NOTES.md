@@ -24,6 +24,8 @@ None.
 14. The program never changes a sheet.
 15. No team ever has two games counted with the same date and game number.
 16. If my last `r` was refused, every page says so.
+17. Everything in a folder that I named is read, refused or counted as passed over, unless it's
+    hidden.
 
 ## Other rules
 - Each game is a plain text file that follows the paper sheet line by line, as README.md describes.
@@ -90,5 +92,8 @@ None.
 - A line ends at any of Unicode's line breaks, such as a carriage return on its own.
 - Only the first mistake in each sheet is reported. A missing `final` comes after a mistake on any
   line, but before a missing date or team, so an empty sheet is said to be cut short.
-- In a folder, hidden files and subfolders are left alone, and a link that leads out of it is
-  refused.
+- In a folder, a name that begins with a dot is hidden. A `.txt` link that leads out of the folder is
+  refused. Any other such link is passed over, unless I name it too, by way of that folder's path.
+- What's passed over is in order of name, whatever its case. A name that's in two folders is listed
+  twice. A subfolder counts as one, even if it's empty, or if I named sheets inside it.
+- A folder with no `.txt` sheet of its own is refused, whatever else it holds.

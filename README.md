@@ -53,6 +53,11 @@ Each player's row shows how the rest of your combination did with him on, and th
 | `r` | Read the sheets again, and keep your place |
 | Esc, `q` | Go back, or quit |
 
+### Files that aren't read
+A folder's other files and its subfolders are left unread, and the list of teams names them, as in
+"Passed over 2: 2026-11-14, playoffs". The names are cut off after two lines. Hidden ones don't
+count, nor does one that's read because you named it too, as in `tmp/main season season/playoffs`.
+
 ### Filters
 The four filters apply together, and with the players that you've chosen.
 
@@ -97,7 +102,8 @@ Paolo Cruz. Watch the time, since a basket or two decides the rate over a few mi
 ### Correcting sheets as you go
 Keep the program open beside your editor. `r`, on any page, reads the sheets and folders that you
 named again, with any sheet that was corrected, put in a folder or taken out. The page says, as in
-"Read 3 sheets", until your next key. Nothing is read again unless you press `r`.
+"Read 3 sheets" or "Read 2 sheets, passed over 1", until your next key. Nothing is read again unless
+you press `r`, and the list of what's passed over only changes when `r` succeeds.
 
 - You stay on the same page, except that a stretch's plays go back to their list. Esc leads back as
   it did before.
@@ -259,6 +265,8 @@ Under a filter, a stretch here means a kept part.
 - Everything from a sheet's text to the numbers, on simulated seasons whose true lineups are known.
   They have `?`, technicals, missing substitutions, changing jerseys and the team on either side.
 - That a sheet is read as it's written, that none is skipped, and what each play is worth.
+- That all that's in a folder is read, refused or said to be passed over, unless it's hidden. Random
+  folders get every kind of file and subfolder, and some of those are named too.
 - That a sheet that's cut short is refused. A sample is cut at every byte.
 - That a remark changes nothing. A sample is read with a random one on every line.
 - Who is marked as maybe one player, and what the warning says. It's compared with a plain search of

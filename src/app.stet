@@ -59,6 +59,7 @@ pub type Notice = read(sheets: Size) | refused(problems: List<Text>)
 // The app is copied before every key, in case the view panics, so what's large is frozen.
 pub type App {
   pub readonly sheets: Frozen<List<Sheet>>,
+  pub readonly passed_over: Frozen<List<Text>>,  // What was left unread in the sheets' folders.
   pub readonly teams: List<Entry>,
   pub readonly team: Entry,
   pub readonly season: Frozen<Season>,
@@ -92,14 +93,23 @@ pub type App {
     if old @has_old_numbers { @has_old_numbers }
   }
 
-pub fn App.new(take sheets: List<Sheet>) -> App {
+pub fn App.new(take sheets: List<Sheet>, take passed_over: List<Text> = []) -> App {
   require not sheets.is_empty()
 
   teams = league.teams(sheets)
   season = Frozen.of(Season.new(sheets, teams[0].id))
   report = Report.new(season.value, season.value, Choice {})
   aliases = Frozen.of(alias.find(sheets, teams[0].id))
-  App { sheets: Frozen.of(sheets), teams, team: teams[0], season, kept: season, aliases, report }
+  App {
+    sheets: Frozen.of(sheets),
+    passed_over: Frozen.of(passed_over),
+    teams,
+    team: teams[0],
+    season,
+    kept: season,
+    aliases,
+    report,
+  }
 }
 
 pub fn App.refuse_sheets(edit self, take problems: List<Text>) {

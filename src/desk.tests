@@ -26,7 +26,8 @@ pub fn take_out(date: Str) { io.remove("season/{date}.txt") }
 
 // Starts the program, and types the keys.
 pub fn start(keys: Str, height: Int = 24, sources: [Path] = ["season"]) -> Desk {
-  app = App.new(loader.load(sources))
+  loaded = loader.load(sources)
+  app = App.new(loaded.sheets, loaded.passed_over)
   var desk = Desk { app, session: ui.Session.new((80, height)), sources }
   _ = desk.press(keys)
   desk

@@ -1,24 +1,44 @@
 // Loads score sheets from files and folders.
 import io
+import unicode
 import ./reader
 import ./sheet { Sheet }
 
 // Each problem is a line for the coach to read.
 pub data Problems { lines: List<Text> }
 
-// `files` has the file that each sheet came from.
+// The sheets are in order of date. `passed_over` names, in order, the files and subfolders that
+// were left unread.
+pub data Loaded { sheets: List<Sheet>, passed_over: List<Text> = [] }
+
+// `files` has the file that each sheet came from. `others` has what the folders hold besides
+// sheets, and `named` the sources, which are read even if they're among those.
 type Loader {
   sheets: List<Sheet> = [],
   files: List<Path> = [],
+  others: List<(Text, Identity)> = [],
+  named: Set<Identity> = Set(),
   problems: List<Text> = [],
   is_again: Bool,
 }
   claim are_usable(@sheets)
 
-// Returns the sheets in order of date. It fails if any can't be used, since a season with a game
-// missing or doubled would look right and be wrong.
-pub fn load(sources: [Path], is_again: Bool = false) -> List<Sheet> {
-  claim if succeeds { are_usable(result) }
+// Tells when two paths lead to one thing. A link that leads out of its folder can't be looked up
+// from there, so it's known by its path.
+type Identity = file(device: Int, inode: Int) | spelling(Text)
+
+fn identify(path: Path, stat: io.Stat?) -> Identity {
+  if stat is some(found) { :file(found.device, found.inode) } else { spelling_of(path) }
+}
+
+fn spelling_of(path: Path) -> Identity {
+  :spelling(path.display().replace("//", "/").trim_prefix("./").trim_suffix("/"))
+}
+
+// Fails if any sheet can't be used, since a season with a game missing or doubled would look right
+// and be wrong.
+pub fn load(sources: [Path], is_again: Bool = false) -> Loaded {
+  claim if succeeds { are_usable(result.sheets) }
 
   var loader = Loader { is_again }
   for source in sources {
@@ -26,30 +46,40 @@ pub fn load(sources: [Path], is_again: Bool = false) -> List<Sheet> {
   }
 
   if not loader.problems.is_empty() { fail Problems { lines: loader.problems } }
-  loader.sheets.sorted_by(game => (game.date, game.number))
+  Loaded {
+    sheets: loader.sheets.sorted_by(game => (game.date, game.number)),
+    passed_over: loader.passed_over(),
+  }
 }
 
 fn Loader.add_source(edit self, source: Path) {
-  if io.stat(source)?.kind != :folder { return @add_file(source) }
-  names =
-    io.list_names(source).filter(name => is_sheet_name(name) and not is_folder("{source}/{name}"))
-  if names.is_empty() {
+  stat = io.stat(source)
+  @named.extend([identify(source, stat), spelling_of(source)])
+  if stat?.kind != :folder { return @add_file(source) }
+
+  var has_sheet = false
+  for name in io.list_names(source) {
+    if name.starts_with(".") { continue }  // These are left by editors and by macOS.
+
+    // What can't be looked up goes by its name alone. If that's a sheet's, reading it reports why.
+    path: Path = "{source}/{name}"
+    entry = io.stat(path) catch _ { none }
+    if name.lower_ascii().ends_with(".txt") and entry?.kind != :folder {
+      has_sheet = true
+      @add_file(path) catch e { @problems.push(e.unquoted()) }
+    } else {
+      @others.push((name, identify(path, entry)))
+    }
+  }
+
+  if not has_sheet {
     @problems.push("{source.display()}: there are no .txt sheets in this folder")
   }
-
-  for name in names {
-    @add_file("{source}/{name}") catch e { @problems.push(e.unquoted()) }
-  }
 }
 
-// Names that begin with a dot are left by editors and by macOS.
-fn is_sheet_name(name: Str) -> Bool {
-  name.lower_ascii().ends_with(".txt") and not name.starts_with(".")
-}
-
-// What can't be looked up is treated as a sheet, so that reading it reports why.
-fn is_folder(path: Path) -> Bool {
-  (io.stat(path)?.kind == :folder) catch _ { false }
+fn Loader.passed_over(self) -> List<Text> {
+  unread = @others.filter(((_, identity)) => not @named.has(identity))
+  unread.map(((name, _)) => name).sorted_by(name => unicode.name_key(name))
 }
 
 fn Loader.add_file(edit self, path: Path) {

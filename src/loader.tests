@@ -16,7 +16,7 @@ test "files and folders are loaded in order of date" {
   Fs.write_file("season/._a.txt", "junk")
   Fs.write_file("season/photo.jpg", "junk")
   Fs.write_file("extra", sheet_text("", day: 5))
-  expect load(["season", "extra"]).map(game => game.date.day) == [2, 5, 9]
+  expect load(["season", "extra"]).sheets.map(game => game.date.day) == [2, 5, 9]
 }
 
 test "a subfolder is left alone, even if it's named like a sheet" {
@@ -24,7 +24,7 @@ test "a subfolder is left alone, even if it's named like a sheet" {
   Fs.write_file("season/old/b.txt", sheet_text("", day: 2))
   Fs.write_file("season/old.txt/c.txt", sheet_text("", day: 3))
   expect problems_in(["season"]).is_empty()
-  expect load(["season"]).map(game => game.date.day) == [9]
+  expect load(["season"]).sheets.map(game => game.date.day) == [9]
 }
 
 test "every sheet that can't be used is reported" {
@@ -61,7 +61,7 @@ test "a team can play more than once in a day" {
   Fs.write_file("day/1.txt", "date 2026-11-07 game 2\nteam A Suns\nteam B Tides\nfinal 0-0")
   Fs.write_file("day/2.txt", "date 2026-11-07\nteam A Suns\nteam B Tides\nfinal 0-0")
   Fs.write_file("day/3.txt", "date 2026-11-07 game 3\nteam A Suns\nteam B Bakers\nfinal 0-0")
-  expect load(["day"]).map(game => game.date_text())
+  expect load(["day"]).sheets.map(game => game.date_text())
     == ["2026-11-07", "2026-11-07 game 2", "2026-11-07 game 3"]
 }
 
@@ -84,5 +84,5 @@ test "a league is loaded whole, unless a team has two games with one date and nu
   }
 
   expect problems_in(["season"]).is_empty() == not has_clash
-  if not has_clash { expect load(["season"]).size == count }
+  if not has_clash { expect load(["season"]).sheets.size == count }
 }

@@ -8,7 +8,7 @@ import system
 import terminal
 import extra/term_ui as ui
 import ./app { App }
-import ./loader
+import ./loader { Loaded }
 import ./view
 
 // Shows how a basketball team scored with chosen players on or off the court.
@@ -39,12 +39,13 @@ fn run_on_screen(edit app: App, sources: [Path]) -> ui.Ending {
 fn main() -> u8 {
   options = cli.read<Options>("five") catch e { return cli.report(e) }
   sources = options.sheets.map(file => file.path())
-  sheets = loader.load(sources) catch problems {
+  loaded = loader.load(sources) catch problems {
     for line in problems.lines { Log.line("five: {system.unquoted_line(line)}") }
     return 1
   }
 
-  var app = App.new(sheets)
+  Loaded { sheets, passed_over } = take loaded
+  var app = App.new(sheets, passed_over)
   ending = run_on_screen(edit app, sources) catch e {
     return io.report(1, "five: can't use the terminal: {e}")
   }

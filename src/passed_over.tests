@@ -1,4 +1,5 @@
 // What the pages say of the files and subfolders that aren't read.
+import file_details
 import io
 import random
 import system { FakeDisk }
@@ -44,6 +45,29 @@ test "a subfolder that's named too isn't passed over" {
   lines = coach.press("\rr")
   expect lines[0].ends_with("› 3 games Read 3 sheets")
   expect numbers(lines, "This combination") == "110:00 196 145"
+}
+
+test "links that lead nowhere or out are passed over, unless they're named too" {
+  copy_samples()
+  move_last_game_to_playoffs()
+  io.rename("season/playoffs", "elsewhere")
+  file_details.make_symlink("../elsewhere", "season/playoffs")
+  file_details.make_symlink("gone", "season/broken")
+  file_details.make_symlink("loop", "season/loop")
+  var coach = start("")
+  expect note(coach.press("")) == ["Passed over 3: broken, loop, playoffs"]
+
+  coach =
+    start("", sources: [each("season", "./season/"), each("season/playoffs", "season/playoffs/")])
+  expect note(coach.press("")) == ["Passed over 2: broken, loop"]
+  expect coach.press("").has("Sampaloc Suns 3")
+}
+
+test "a name with line breaks in it doesn't hide the others" {
+  copy_samples()
+  for name in ["a\n\nb", "c"] { Fs.write_file("season/{name}", "") }
+  var coach = start("")
+  expect note(coach.press("")) == ["Passed over 2: a??b, c"]
 }
 
 test "a refused r leaves the list as it was" {

@@ -6,7 +6,7 @@ import ./filter { Filter }
 import ./league
 import ./sheet { Member, Player, Sheet }
 
-pub fn resume(before: App, take sheets: List<Sheet>) -> App {
+pub fn resume(before: App, take sheets: List<Sheet>, take passed_over: List<Text>) -> App {
   require not sheets.is_empty()
 
   // An App's own claims tie the rest of its numbers to its sheets.
@@ -22,7 +22,7 @@ pub fn resume(before: App, take sheets: List<Sheet>) -> App {
       and result.report.choice.picks.is_empty()
   }
 
-  var app = App.new(sheets)
+  var app = App.new(sheets, passed_over)
   screens = before.earlier + [before.screen]
   app.screen.row = carried_row(screens[0], before, app)
   team = app.teams.first_where(entry => entry.id == before.team.id) else return app

@@ -2,7 +2,7 @@
 import extra/term_ui as ui
 import extra/tui { Frame }
 import ./app { App }
-import ./loader { Problems }
+import ./loader { Loaded, Problems }
 import ./sheet { Sheet }
 import ./view
 
@@ -13,13 +13,13 @@ pub const escape = "\x1b"
 // If the sheets are read again, they're found as they were.
 pub fn render(edit session: ui.Session, edit app: App) -> Text {
   sheets = copy app.sheets
-  render_with(edit session, edit app, () => copy sheets.value).text()
+  render_with(edit session, edit app, () => Loaded { sheets: sheets.value }).text()
 }
 
 pub fn render_with(
   edit session: ui.Session,
   edit app: App,
-  load: fn() -> List<Sheet> fails Problems,
+  load: fn() -> Loaded fails Problems,
 ) -> Frame {
   session.render((edit provider) => with ui.View = edit provider { view.show(edit app, load) })
 }

@@ -6,12 +6,11 @@ import ./cells { plain }
 import ./choice { Choice, Pick }
 import ./fives_page
 import ./games_page
-import ./loader { Problems }
+import ./loader { Loaded, Problems }
 import ./players_page
 import ./plays_page
 import ./reread
 import ./season { Season }
-import ./sheet { Sheet }
 import ./shortcuts { Shortcuts }
 import ./stretches_page
 
@@ -21,7 +20,7 @@ const team_columns = [cells.wide_column("Team"), cells.number_column("Games")]
 const problem_rows = 5
 
 // `load` reads the sheets again.
-pub fn show(edit app: App, load: fn() -> List<Sheet> fails Problems) {
+pub fn show(edit app: App, load: fn() -> Loaded fails Problems) {
   ui.intercept_keys(_ => {
     app.notice = none
     false
@@ -70,9 +69,12 @@ pub fn show(edit app: App, load: fn() -> List<Sheet> fails Problems) {
 }
 
 // This keeps the screen waiting. `ui.hand_over` would too, and would drop the keys typed meanwhile.
-fn read_again(edit app: App, load: fn() -> List<Sheet> fails Problems) {
-  sheets = load() catch problems { return app.refuse_sheets(problems.lines) }
-  app = reread.resume(app, sheets)
+fn read_again(edit app: App, load: fn() -> Loaded fails Problems) {
+  Loaded { sheets, passed_over } = load() catch problems {
+    return app.refuse_sheets(problems.lines)
+  }
+
+  app = reread.resume(app, sheets, passed_over)
   app.notice = :read(app.sheets.size)
 }
 
@@ -82,7 +84,9 @@ fn title(text: Str, app: App) {
     ui.label("Five on the Floor › {text}", style: Style { color: :cyan, bold: true }, width: :fill)
     if app.has_old_numbers { ui.label("Old numbers", style: cells.caution) }
     if app.notice is some(:read(count)) {
-      ui.label("Read {count.with_noun("sheet", "sheets")}", style: Style { color: :green })
+      unread = app.passed_over.size
+      more = if unread > 0 { ", passed over {unread.with_commas()}" } else { "" }
+      ui.label("Read {count.with_noun("sheet", "sheets")}{more}", style: Style { color: :green })
     }
   })
 
@@ -110,11 +114,19 @@ fn heading(subject: Str, app: App) {
 
 fn teams_page(edit app: App, edit keys: Shortcuts) {
   title("Choose a team", app)
+  list_passed_over(app.passed_over.value)
   app.screen.row = cells.list("teams", team_columns, app.teams.size, app.screen.row, at => [
     plain(app.teams[at].name),
     plain("{app.teams[at].games}"),
   ])
   if keys.is_pressed(:enter, "open") { app.open_team(app.teams[app.screen.row]) }
+}
+
+fn list_passed_over(names: [Text]) {
+  if names.is_empty() { return }
+  listed = names.join(", ").replace("\n", "?")  // A name mustn't use up the lines by breaking them.
+  text = "Passed over {names.size.with_commas()}: {listed}"
+  ui.column(height: :at_most(2), () => ui.text(text, style: cells.caution))
 }
 
 // Names a combination, as in "On: Jun, Migs · Off: Rey".

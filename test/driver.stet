@@ -7,8 +7,8 @@ import extra/tui
 
 pub type Program { child: exec.Child, screen: tui.Pane }
 
-// Runs the program on the folder named season.
-pub fn start() -> Program {
+// Runs the program on the folder named season, and on its subfolder playoffs too if that's asked.
+pub fn start(names_playoffs: Bool = false) -> Program {
   program = settings.program("PROGRAM") else panic("PROGRAM isn't set")
   options = exec.Start {
     input: :terminal,
@@ -18,7 +18,13 @@ pub fn start() -> Program {
     input_permit: exec.any_input(),
   }
 
-  :started(child) = exec.start("{program} season", options) else panic("it didn't start")
+  outcome = if names_playoffs {
+    exec.start("{program} season season/playoffs", options)
+  } else {
+    exec.start("{program} season", options)
+  }
+
+  :started(child) = take outcome else panic("it didn't start")
   Program { child, screen: tui.Pane.new(80, 24, 0) }
 }
 

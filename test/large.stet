@@ -1,6 +1,6 @@
 // Runs the built program on far more than a league plays: 2,000 games for one team, and then three
 // periods of 10,000 plays. The last two name no substitute, and the second ends with a conflict.
-// One player has 21 spellings.
+// One player has 21 spellings, and each of the 2,000 has a photo beside its sheet.
 import io
 import time { Date }
 import ./driver
@@ -14,6 +14,7 @@ fn main() {
     date = Date.from_day_number(day)
     spelled = if day % 100 == 0 { text.replace("Peña", "Pena {day}") } else { text }
     io.save("season/{date}.txt", spelled.replace("2026-11-07", "{date}"), durable: false)
+    io.save("season/{date}.jpg", "", durable: false)
   }
 
   heading = text.cut_text("period 1").0 + "period 1 10:00\nstarters A0 A4 A5 A7 A9\n"
@@ -27,6 +28,7 @@ fn main() {
   var program = driver.start()
   program.play([
     ("", "Sampaloc Suns 2001"),
+    ("", "Passed over 2,000: 1970-01-01.jpg, 1970-01-02.jpg"),
     ("\r", "Whole season 80030:00 {2000 * 74 + 2500} {2000 * 55}"),
     ("", "Nilo Pena 0, who first wore jersey 0 on 1970-01-01, or as 19 more."),
     ("a", "conflict, line {long.lines().size}"),
@@ -54,7 +56,7 @@ fn main() {
   // Every game moves up by one, and the 1,999 that are left out stay so.
   io.remove("season/long.txt")
   program.play([
-    ("r", "Read 2,000 sheets"),
+    ("r", "Read 2,000 sheets, passed over 2,000"),
     ("", "only {Date.from_day_number(1999)} 1 of 2,000 games"),
     ("\x1b", "› Games"),
     ("\x1b", "Whole season 80000:00 {2000 * 74} {2000 * 55}"),
