@@ -36,8 +36,8 @@ pub fn lines_of(text: Str) -> List<Text> {
 }
 
 // Starts the app, types each group of keys, and returns the last screen.
-pub fn after(sheets: [Sheet], groups: [Str], width: Int = 80) -> List<Text> {
-  var app = App.new(copy sheets), session = ui.Session.new((width, 24)), lines = List<Text>()
+pub fn after(sheets: [Sheet], groups: [Str], width: Int = 80, height: Int = 24) -> List<Text> {
+  var app = App.new(copy sheets), session = ui.Session.new((width, height)), lines = List<Text>()
   for keys in groups { lines = press(edit session, edit app, keys) }
   lines
 }
