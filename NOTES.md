@@ -1,7 +1,11 @@
 # Notes
 
 ## Open questions
-None.
+- Should the list of stretches name the selected opponent in full too? It can cut two long names to
+  the same text. For now it doesn't, since no key picks an opponent there, the date tells the games
+  apart, and Enter shows the whole name.
+- Should a team named `?` be refused? It's a name, so two unknown opponents written that way are one
+  team, and `v` keeps both their games. Only a player's `?` means that no name is given.
 
 ## Rules that must always hold
 1. A player's points on, off, unknown and filtered out add up exactly to my team's total on the
@@ -78,6 +82,7 @@ None.
   chosen, even one that no game has. A tenth or later period only counts when none is chosen.
 - While a filter is on, the list of chosen players and a warning about names are each cut off after
   two lines, so that six players still fit. The name beside the sums gives way to them.
+- In a stretch's plays, a team's name has 16 columns, or fewer on a screen of under 35.
 - `b` is always listed among the keys, and does nothing when nobody is suggested.
 - `r` knows a game by its date, its number and both teams, whatever its file is called and whichever
   team is A.

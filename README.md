@@ -53,6 +53,8 @@ Each player's row shows how the rest of your combination did with him on, and th
 | `r` | Read the sheets again, and keep your place |
 | Esc, `q` | Go back, or quit |
 
+In a stretch's plays, the teams are called "Us" and "Them" if either name would be cut.
+
 ### Files that aren't read
 A folder's other files and its subfolders are left unread, and the list of teams names them, as in
 "Passed over 2: 2026-11-14, playoffs". The names are cut off after two lines. Hidden ones don't
@@ -64,6 +66,7 @@ The four filters apply together, and with the players that you've chosen.
 - **Games.** `g` lists your games, with your combination's time and score in each, under the other
   three filters. Space leaves out a game or keeps it again, `v` keeps just those against its
   opponent, and `s` just it and those after it. Enter opens your combination's stretches in it.
+  The selected game's opponent is named in full under the list.
 - **Periods.** `1` to `9` each choose a period, or take it back. With none chosen, all count.
 - **Clock.** `t` steps through the last 5:00 of each period, the last 2:00 and the whole period. A
   play at exactly 5:00 is in the last 5:00.

@@ -5,7 +5,7 @@ import ./app { App }
 import ./cells { number_column, plain }
 import ./filter { Filter }
 import ./games { Game }
-import ./sheet { Sheet, TeamId }
+import ./sheet { Sheet, Team }
 import ./shortcuts { Shortcuts }
 
 const columns = [
@@ -24,14 +24,17 @@ pub fn show(edit app: App, edit keys: Shortcuts, rows: [Game]) {
   })
 
   selected = rows.get(app.screen.row) else return
+  ui.separator()
+  ui.text(opponent(selected, app.sheets.value).name)  // The list may have cut it short.
+
   if keys.is_pressed(:enter, "stretches") { app.open_game(selected.position) }
   if keys.is_pressed(:char(' '), "leave out or keep") {
     app.set_filter(app.filter.toggling_game(selected.position))
   }
 
   if keys.is_pressed(:char('v'), "just this opponent") {
-    rival = opponent(selected, app.sheets.value)
-    leave_out_just(edit app, rows.filter(row => opponent(row, app.sheets.value) != rival))
+    rival = opponent(selected, app.sheets.value).id
+    leave_out_just(edit app, rows.filter(row => opponent(row, app.sheets.value).id != rival))
   }
 
   if keys.is_pressed(:char('s'), "since this game") {
@@ -41,7 +44,7 @@ pub fn show(edit app: App, edit keys: Shortcuts, rows: [Game]) {
   if keys.is_pressed(:char('x'), "clear filters") { app.set_filter(Filter {}) }
 }
 
-fn opponent(row: Game, sheets: [Sheet]) -> TeamId { sheets[row.position].team(row.side.other()).id }
+fn opponent(row: Game, sheets: [Sheet]) -> read Team { sheets[row.position].team(row.side.other()) }
 
 fn leave_out_just(edit app: App, rows: [Game]) {
   app.set_filter(Filter { ..app.filter, left_out: Set.of(rows.map(row => row.position)) })

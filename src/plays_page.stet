@@ -4,13 +4,16 @@ import extra/tui { Run, Style }
 import ./app { App }
 import ./cells { number_column, plain, text_column }
 import ./season { Stint }
-import ./sheet { Play, Player, Sheet, Team }
+import ./sheet { Play, Player, Sheet, Side, Team }
 import ./stretches_page
+
+const team_width = 16
+const other_columns_width = 19  // With less than this, they take room from the team's.
 
 const columns = [
   number_column("Line"),
   number_column("Clock"),
-  ui.TableColumn { title: "Team", width: :at_most(16) },
+  ui.TableColumn { title: "Team", width: :at_most(team_width) },
   cells.wide_column("Play"),
   text_column("Score"),
 ]
@@ -22,11 +25,21 @@ pub fn show(edit app: App, stint: Stint) {
   cells.tally_sentence(stretches_page.clock_range(stint), stint.tally)
   stretches_page.who_played(stint, game)
   ui.separator()
-  rows = play_rows(stint, game)
-  app.screen.row = cells.list("plays", columns, rows.size, app.screen.row, at => rows[at])
+  ui.with_size((width, _) => {
+    room = min(team_width, width - other_columns_width)
+    rows = play_rows(stint, game, team_labels(game, stint.stretch.side, room))
+    app.screen.row = cells.list("plays", columns, rows.size, app.screen.row, at => rows[at])
+  })
 }
 
-fn play_rows(stint: Stint, game: Sheet) -> List<List<Run>> {
+// What to call our team and theirs. Two names that are cut short may look the same.
+fn team_labels(game: Sheet, side: Side, room: Int) -> (Text, Text) {
+  (ours, theirs) = (game.team(side).name, game.team(side.other()).name)
+  if max(tui.display_width(ours), tui.display_width(theirs)) > room { return ("Us", "Them") }
+  (ours, theirs)
+}
+
+fn play_rows(stint: Stint, game: Sheet, labels: (Text, Text)) -> List<List<Run>> {
   side = stint.stretch.side
 
   // The substitution is looked up on the sheet, since a filter may have left it out.
@@ -37,7 +50,7 @@ fn play_rows(stint: Stint, game: Sheet) -> List<List<Run>> {
     play = credit.play
     if play.action is :start { continue }  // The five are already named above the list.
     team = game.team(play.side)
-    style = if play.side == side { Style {} } else { cells.faint }
+    (label, style) = if play.side == side { (labels.0, Style {}) } else { (labels.1, cells.faint) }
     has_ended = last_line is some(line) and play.line > line
     note = if has_ended { " (counts at the foul)" } else { "" }
     scored += play.points_for(side)
@@ -45,7 +58,7 @@ fn play_rows(stint: Stint, game: Sheet) -> List<List<Run>> {
     rows.push([
       Run { text: "{play.line}", style: cells.faint },
       plain(sheet.clock_text(play.clock)),
-      Run { text: team.name, style },
+      Run { text: label, style },
       Run { text: describe(play, team) + note, style },
       plain(if play.points_for(play.side) > 0 { "{scored}-{conceded}" } else { "" }),
     ])
