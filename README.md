@@ -202,6 +202,9 @@ unknown.
   latest `foul` for an `ft`, or its latest `technical` for a `technical ft`. So if a substitution
   comes between the fouls, write the first foul's free throws before the second foul, or the wrong
   five get them.
+- Spell each team the same way on every sheet. A misspelled team is another team, so if a game is
+  missing from your season, look in the list of teams.
+- Leave out the sheet of a forfeit. One with a score and no plays is refused.
 
 ## What's proved
 The proofs start from the plays as they were read, and stop at the numbers that the pages are given.

@@ -1,4 +1,5 @@
 # Reviews
+The owner has since settled every question below. README.md and NOTES.md have today's rules.
 
 ## 2027-01-09, at bb0e240
 **No bug found.** This looked where the review below didn't, in the built program on a terminal.
