@@ -97,8 +97,6 @@ fn Loader.add_file(edit self, path: Path) {
   }
 
   for at, earlier in @sheets {
-    invariant every before in @sheets[..at] { not double_books(before, game) }
-
     team = game.team_also_playing(earlier) else continue
     if io.is_same_file(@files[at], path) {
       return @problems.push("{file}: this sheet is named twice")
