@@ -97,8 +97,9 @@
 - A line ends at any of Unicode's line breaks, such as a carriage return on its own.
 - Only the first mistake in each sheet is reported. A missing `final` comes after a mistake on any
   line, but before a missing date or team, so an empty sheet is said to be cut short.
-- In a folder, a name that begins with a dot is hidden. A `.txt` link that leads out of the folder is
-  refused. Any other such link is passed over, unless I name it too, by way of that folder's path.
+- In a folder, a name that begins with a dot is hidden. A `.txt` link that leads out of the folder
+  is refused. Any other link that leads out is passed over, unless I name it too, with its folder
+  written the same way.
 - What's passed over is in order of name, whatever its case. A name that's in two folders is listed
   twice. A subfolder counts as one, even if it's empty, or if I named sheets inside it.
 - A folder with no `.txt` sheet of its own is refused, whatever else it holds.
