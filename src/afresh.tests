@@ -3,8 +3,7 @@ import io
 import random
 import system { FakeDisk }
 import unix { FileControl, FileInfo }
-import ./desk { Desk }
-import ./screens { down, escape }
+import ./desk { Desk, down, escape }
 
 with Fs, Disk, FileInfo, FileControl = FakeDisk.new()
 
@@ -115,7 +114,7 @@ fn draw_visit(edit coach: Desk, edit rng: random.Rng, route: Str) -> Visit {
 
 // Starts afresh, and goes as far along the visit as the sheets allow. Returns each page on the way.
 fn revisit(visit: Visit) -> List<Sight> {
-  var coach = desk.start("", height)
+  var coach = desk.start("", height: height)
   var is_found = select_again(edit coach, visit.spots[0])
   var sights = List.filled(1, sight(edit coach))
   if not is_found { return sights }
@@ -146,7 +145,7 @@ test "after r, each page back to the teams is what starting afresh would give" (
   var rng = random.new(seed)
   for route in ["", "\r\r", "a", "g", "g\r\r", "l", "l\r\r"] {
     write_league(edit rng)
-    var coach = desk.start("", height)
+    var coach = desk.start("", height: height)
     visit = draw_visit(edit coach, edit rng, route)
     write_league(edit rng)
     _ = coach.press("r")

@@ -1,12 +1,16 @@
 // Sets random filters by their keys, and compares what the pages are given with a slow model.
 import random
-import extra/term_ui as ui
+import system { FakeDisk }
+import unix { FileInfo }
 import ./court { Lineup }
+import ./desk { down, escape, start, write_sheets }
 import ./fixtures
+import ./reader
 import ./replay { Part, Wish }
-import ./screens { down, escape }
 import ./sheet { Side }
 import ./simulated { plus }
+
+with Fs, Disk, FileInfo = FakeDisk.new()
 
 // A kept part, with its game and the lineup that the whole period gives it.
 type Placed { game: Size, part: Part, lineup: Lineup }
@@ -56,7 +60,7 @@ fn set_aside(parts: [Placed]) -> List<Placed> { parts.filter(each => each.lineup
 
 test "under any filters, every page has just the play that a slow replay keeps" (seed: u64) {
   var rng = random.new(seed)
-  sheets = List.filled_by(3, at => replay.draw_game(edit rng, at + 1))
+  sheets = List.filled_by(3, at => replay.draw_sheet(edit rng, at + 1))
   us = Side.all[rng.below(2)]
   periods = List.filled_by(4, at => at + 1).filter(_ => rng.below(4) == 0)
   (clock, score) = (rng.below(3), rng.below(4))
@@ -68,30 +72,28 @@ test "under any filters, every page has just the play that a slow replay keeps" 
 
   is_kept = List.filled_by(3, _ => rng.below(4) > 0)
 
-  var app = App.new(sheets), session = ui.Session.new((80, 24))
+  write_sheets(sheets)
   filters = periods.map(number => "{number}").join("") + "t".repeat(clock) + "m".repeat(score)
-  _ = screens.press(edit session, edit app, "{down.repeat(Int(us))}\ro{filters}g")
+  var coach = start("{down.repeat(Int(us))}\ro{filters}g")
   var kept = List<Placed>(), whole = Tally {}
-  for at, game in sheets {
+  for at, game in sheets.map(text => reader.read(text)) {
     parts = modeled(game, at, us, wish)
     whole = plus(whole, sum(modeled(game, at, us, Wish {})))
-    if is_kept[at] { kept.extend(parts) } else { _ = screens.press(edit session, edit app, " ") }
-    :games(rows) = copy app.screen.page else panic("the games aren't open")
+    if is_kept[at] { kept.extend(parts) } else { _ = coach.press(" ") }
+    :games(rows) = copy coach.app.screen.page else panic("the games aren't open")
     expect rows[at].matching == sum(with_first(parts))
       and rows[at].set_aside == sum(set_aside(parts))
-    _ = screens.press(edit session, edit app, "\r")
-    expect listed(app, us) == with_first(parts)
-    _ = screens.press(edit session, edit app, escape)
-    _ = screens.press(edit session, edit app, down)
+    _ = coach.press("\r")
+    expect listed(coach.app, us) == with_first(parts)
+    _ = coach.press(escape + down)
   }
 
   for (key, parts) in [("\r", with_first(kept)), ("a", set_aside(kept))] {
-    _ = screens.press(edit session, edit app, escape)
-    _ = screens.press(edit session, edit app, key)
-    expect listed(app, us) == parts
+    _ = coach.press(escape + key)
+    expect listed(coach.app, us) == parts
   }
 
-  report = app.report
+  report = coach.app.report
   expect report.matching == sum(with_first(kept)) and report.set_aside == sum(set_aside(kept))
   expect report.total == whole and plus(sum(kept), report.filtered_out) == whole
   for row in report.rows {
@@ -101,6 +103,6 @@ test "under any filters, every page has just the play that a slow replay keeps" 
 
 test "cutting a season with no filter on changes nothing" (seed: u64) {
   var rng = random.new(seed)
-  app = App.new(List.filled_by(2, at => replay.draw_game(edit rng, at + 1)))
+  app = App.new(List.filled_by(2, at => reader.read(replay.draw_sheet(edit rng, at + 1))))
   expect narrow.kept_of(app.season.value, app.sheets.value, Filter {}) == app.season.value
 }

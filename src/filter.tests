@@ -1,27 +1,26 @@
 // Sets the filters by their keys, and reads the pages. The Suns are the samples' first team.
-import ./fixtures { samples }
-import ./reader
-import ./screens { down, escape, numbers, up }
-import ./sheet { Sheet }
+import system { FakeDisk }
+import unix { FileInfo }
+import ./desk { copy_samples, correct, down, escape, numbers, screen_after, suns_after, up }
 
-fn suns_after(groups: [Str]) -> List<Text> { screens.after(samples(), ["\r"] + groups) }
+with Fs, Disk, FileInfo = FakeDisk.new()
 
 // Returns the rows on a page of stretches.
 fn stretches(lines: [Text]) -> List<Text> { lines.filter(line => line.starts_with("2026-")) }
 
 test "a period is chosen by its number, and taken back the same way" {
-  lines = suns_after(["3"])
+  lines = suns_after("3")
   expect lines[1..3] == ["Any five players", "period 3"]
   expect numbers(lines, "This combination") == "20:00 40 30"
   expect numbers(lines, "Set aside") == "10:00 21 15"
   expect numbers(lines, "Filtered out") == "90:00 156 115"
   expect numbers(lines, "Whole season") == "120:00 217 160"
-  expect suns_after(["43"])[2] == "periods 3, 4"
-  expect suns_after(["344"]) == lines and suns_after(["33"]) == suns_after([])
+  expect suns_after("43")[2] == "periods 3, 4"
+  expect suns_after("344") == lines and suns_after("33") == suns_after("")
 }
 
 test "a period that no game has keeps nothing" {
-  lines = suns_after(["9"])
+  lines = suns_after("9")
   expect numbers(lines, "Filtered out") == "120:00 217 160"
   expect lines.has("Nilo Peña For: 0 on + 0 off + 0 unknown + 217 filtered out = 217")
   expect lines.has("all season Against: 0 on + 0 off + 0 unknown + 160 filtered out = 160")
@@ -30,53 +29,53 @@ test "a period that no game has keeps nothing" {
 test "the lineups and the stretches are filtered too, and say so" {
   played = "20:00 played, 40 for, 30 against"
   for keys in ["\r", "l"] {
-    lines = suns_after(["3", keys])
+    lines = suns_after("3{keys}")
     expect lines[2] == "period 3" and lines[3].contains(played)
   }
 
-  expect suns_after(["3l\r"])[2] == "period 3"
-  lines = suns_after(["3a"])
+  expect suns_after("3l\r")[2] == "period 3"
+  lines = suns_after("3a")
   expect lines[2] == "period 3" and lines[3].contains("10:00 played")
 }
 
 test "x clears just the filters, and c just the players" {
-  expect suns_after(["o34x"]) == suns_after(["o"])
-  expect suns_after(["o34c"]) == suns_after(["34"])
+  expect suns_after("o34x") == suns_after("o")
+  expect suns_after("o34c") == suns_after("34")
 }
 
 test "the filters are kept for their own team, and cleared by another" {
-  expect suns_after(["34", escape, "\r"]) == suns_after(["34"])
-  expect suns_after(["34", escape, down + "\r", escape, up + "\r"]) == suns_after([])
+  expect suns_after("34{escape}\r") == suns_after("34")
+  expect suns_after("34{escape}{down}\r{escape}{up}\r") == suns_after("")
 }
 
 test "t steps through the last 5:00, the last 2:00 and the whole period" {
-  expect suns_after(["t"])[2] == "last 5:00" and suns_after(["tt"])[2] == "last 2:00"
-  expect numbers(suns_after(["t"]), "Filtered out")?.cut(' ').0 == "60:00"
-  expect suns_after(["ttt"]) == suns_after([]) and suns_after(["tx"]) == suns_after([])
+  expect suns_after("t")[2] == "last 5:00" and suns_after("tt")[2] == "last 2:00"
+  expect numbers(suns_after("t"), "Filtered out")?.cut(' ').0 == "60:00"
+  expect suns_after("ttt") == suns_after("") and suns_after("tx") == suns_after("")
 }
 
 test "the last 2:00 of a period cuts its stretches, which are set aside as before" {
-  lines = suns_after(["3tt"])
+  lines = suns_after("3tt")
   expect lines[2] == "period 3 · last 2:00"
   expect numbers(lines, "This combination") == "4:00 4 7"
   expect lines.has("Best to add: Benjie Ocampo, +22.9 per 40 over 1:45 (a small sample)")
 
-  listed = stretches(suns_after(["3tt\r"]))
+  listed = stretches(suns_after("3tt\r"))
   expect listed.size == 6 and listed[0] == "2026-11-07 Tondo Tides 3 2:00 to 1:45 0-1 -1 0 5 7 9 23"
-  expect stretches(suns_after(["3tta"])) == [
+  expect stretches(suns_after("3tta")) == [
     "2026-11-14 Quiapo Bakers 3 2:00 to 1:25 2-3 -1 conflict, line 116",
     "2026-11-14 Quiapo Bakers 3 1:25 to 0:00 3-4 -1 conflict, line 116",
   ]
 }
 
 test "m steps through within 15, 10 and 5 points, and any score" {
-  expect ["m", "mm", "mmm"].map(keys => suns_after([keys])[2])
+  expect ["m", "mm", "mmm"].map(keys => suns_after(keys)[2])
     == ["within 15", "within 10", "within 5"]
-  expect suns_after(["mmmm"]) == suns_after([]) and suns_after(["mx"]) == suns_after([])
+  expect suns_after("mmmm") == suns_after("") and suns_after("mx") == suns_after("")
 }
 
 test "within 10 points, every number comes from the close play" {
-  lines = suns_after(["mm{down}"])
+  lines = suns_after("mm{down}")
   expect numbers(lines, "This combination") == "52:44 106 63"
   expect numbers(lines, "Set aside") == "0:00 0 0"
   expect numbers(lines, "Filtered out") == "67:16 111 97"
@@ -84,11 +83,11 @@ test "within 10 points, every number comes from the close play" {
   expect lines.any(line => line.starts_with("23 Benjie Ocampo 12:47 23-11"))
   expect lines.has("Best to add: Jun Reyes, +45.9 per 40 over 31:24")
   expect lines.has("Jun Reyes For: 70 on + 36 off + 0 unknown + 111 filtered out = 217")
-  expect suns_after(["mm\r"])[3] == "33 stretches: 52:44 played, 106 for, 63 against, +43"
+  expect suns_after("mm\r")[3] == "33 stretches: 52:44 played, 106 for, 63 against, +43"
 }
 
 test "if nothing is kept, everyone is listed with zeros and nobody is suggested" {
-  lines = suns_after(["4mmm"])
+  lines = suns_after("4mmm")
   for title in ["This combination", "Other lineups", "Set aside"] {
     expect numbers(lines, title) == "0:00 0 0"
   }
@@ -97,8 +96,8 @@ test "if nothing is kept, everyone is listed with zeros and nobody is suggested"
   expect numbers(lines, "Whole season") == "120:00 217 160"
   expect lines.count(line => line.ends_with("0:00 0-0 0 – 0:00 0-0 0 –")) == 9
   expect lines.has("This combination has no time on the court.")
-  expect suns_after(["4mmmb"]) == lines
-  expect suns_after(["4mmm\r\r"])[3] == "0 stretches: 0:00 played, 0 for, 0 against, 0"
+  expect suns_after("4mmmb") == lines
+  expect suns_after("4mmm\r\r")[3] == "0 stretches: 0:00 played, 0 for, 0 against, 0"
 }
 
 const close_game = """
@@ -134,7 +133,8 @@ const close_game = """
   """
 
 fn close_game_after(keys: Str) -> List<Text> {
-  screens.after([reader.read(close_game)], ["\r", keys])
+  desk.write_sheets([close_game])
+  screen_after("\r" + keys)
 }
 
 test "a stretch is cut wherever the game stops being close" {
@@ -174,7 +174,8 @@ test "the clock and the score apply together" {
 test "a free throw still says that it counts at the foul, if the substitution is left out" {
   moved =
     close_game.replace("7:00 A6 for A5\n7:00 A1 ft made\n", "7:00 A1 ft made\n7:00 A6 for A5\n")
-  expect screens.after([reader.read(moved)], ["\rmmm\r\r"])[8..11] == [
+  desk.write_sheets([moved])
+  expect screen_after("\rmmm\r\r")[8..11] == [
     "15 7:00 Tides #1 fouls",
     "16 7:00 Suns #1 free throw made 6-0",
     "18 7:00 Suns #1 free throw made (counts at the foul) 7-0",
@@ -184,20 +185,20 @@ test "a free throw still says that it counts at the foul, if the substitution is
 const long_name =
   "Jose Protasio Rizal Mercado y Alonso Realonda de Quintos y Florentina Alejandro Santos"
 
-// The samples with fifteen more players, and at the top of the list a long name with a warning.
-fn crowded() -> List<Sheet> {
+// Gives the samples fifteen more players, and at the top of the list a long name with a warning.
+fn crowd_the_roster() {
   reserves = List.filled_by(15, at => "\nB{at + 30} Reserve Player {at}").join("")
-  samples([
-    ("2026-11-07", "A0 Nilo Peña", "A0 {long_name}"),
-    ("2026-11-14", "B0 Nilo Peña", "B0 {long_name} Jr.{reserves}"),
-    ("2026-11-21", "B0 Nilo Peña", "B0 {long_name} Jr."),
-  ])
+  correct("2026-11-07", "A0 Nilo Peña", "A0 {long_name}")
+  correct("2026-11-14", "B0 Nilo Peña", "B0 {long_name} Jr.{reserves}")
+  correct("2026-11-21", "B0 Nilo Peña", "B0 {long_name} Jr.")
 }
 
 test "at 80 by 24 with all four filters on, the sums, six players and every key show" {
   picks = each("", "{down}f".repeat(24) + up.repeat(24))
   filters = each("4tmmm", "123456789ttm")
-  lines = screens.after(each(samples(), crowded()), ["\rgv", escape, filters + picks])
+  copy_samples()
+  if each(false, true) { crowd_the_roster() }
+  lines = screen_after("\rgv{escape}{filters}{picks}")
   expect lines.any(
     line => line.starts_with("2 of 3 games · period") and line.contains(" · within ")
   )
@@ -216,7 +217,7 @@ test "at 80 by 24 with all four filters on, the sums, six players and every key 
 }
 
 test "at 80 by 24, the list of games has every key" {
-  expect suns_after(["3tmg "]).last_items(2) == [
+  expect suns_after("3tmg ").last_items(2) == [
     "enter stretches space leave out or keep v just this opponent",
     "s since this game x clear filters r reread escape back q quit",
   ]

@@ -3,22 +3,6 @@ import ./court { Lineup }
 import ./reader
 import ./sheet { Period, Player, Sheet }
 
-const sample_files = embed "../samples/"
-
-// The sample season. Each edit gives a sheet's date, one of its lines and what to write instead.
-pub fn samples(edits: [(Str, Str, Text)] = []) -> List<Sheet> {
-  sample_files.map(((name, bytes)) => {
-    var lines: List<Text> = bytes.utf8_lossy().lines().map(line => "{line}")
-    for (date, line, replacement) in edits {
-      if name != "{date}.txt" { continue }
-      at = lines.find_where(each => each == line) else panic("{name} has no line {line}")
-      lines[at] = replacement
-    }
-
-    reader.read(lines.join("\n")) catch e { panic("{e.message}") }
-  })
-}
-
 // The Suns are team A and the Tides are team B. Each has jerseys 1 to 8, named "#1" to "#8".
 pub fn sheet_text(body: Str, day: Int = 1) -> Text {
   var text = "date 2026-11-{day.zero_pad(2)}\nteam A Suns\nteam B Tides\n"

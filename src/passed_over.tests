@@ -4,8 +4,7 @@ import io
 import random
 import system { FakeDisk }
 import unix { FileControl, FileInfo }
-import ./desk { copy_samples, correct, start }
-import ./screens { escape, numbers }
+import ./desk { copy_samples, correct, escape, numbers, start }
 
 with Fs, Disk, FileInfo, FileControl = FakeDisk.new()
 

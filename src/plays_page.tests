@@ -1,7 +1,10 @@
 import random
-import ./reader
-import ./screens { down, escape }
+import system { FakeDisk }
+import unix { FileInfo }
+import ./desk { down, escape, screen_after, start, write_sheets }
 import ./sheet { Side }
+
+with Fs, Disk, FileInfo = FakeDisk.new()
 
 // This is the sheet in README.md.
 const example = """
@@ -41,7 +44,8 @@ fn listed(lines: [Text]) -> List<Text> {
 }
 
 test "team B's plays are told from its own side" {
-  lines = screens.after([reader.read(example)], ["{down}\ra\r"])
+  write_sheets([example])
+  lines = screen_after("{down}\ra\r")
   expect lines[..4] == [
     "Five on the Floor › Tondo Tides › Plays",
     "2026-11-28 against Sampaloc Suns, period 1",
@@ -62,7 +66,8 @@ test "team B's plays are told from its own side" {
 test "a technical and a three are listed for what they are" {
   text =
     example.replace("ft missed\n", "ft missed\n7:00 B1 technical\n7:00 A4 technical ft missed\n")
-  lines = screens.after([reader.read(text)], ["\r\r{down}\r"])
+  write_sheets([text])
+  lines = screen_after("\r\r{down}\r")
   expect lines[2].starts_with("8:50 to 0:00:")
   expect listed(lines) == [
     "22 7:00 Tondo Tides Boy Ramos gets a technical",
@@ -199,16 +204,14 @@ fn Scribe.write_play(edit self, side: Side, kind: Kind) {
 }
 
 // Opens every stretch that's behind a key on the page of players.
-fn pages_behind(key: Str, sheets: [Sheet]) -> List<List<Text>> {
-  var app = App.new(copy sheets), session = ui.Session.new((120, 60))
-  _ = screens.press(edit session, edit app, "\r{key}")
-  :stretches(listing) = copy app.screen.page else panic("the stretches aren't open")
+fn pages_behind(key: Str) -> List<List<Text>> {
+  var coach = start("\r{key}", width: 120, height: 60)
+  :stretches(listing) = copy coach.app.screen.page else panic("the stretches aren't open")
   var pages = List<List<Text>>()
   for _ in listing.positions {
-    lines = screens.press(edit session, edit app, "\r")
+    lines = coach.press("\r")
     pages.push(lines[1..3] + listed(lines))
-    _ = screens.press(edit session, edit app, escape)
-    _ = screens.press(edit session, edit app, down)
+    _ = coach.press(escape + down)
   }
 
   pages
@@ -217,15 +220,16 @@ fn pages_behind(key: Str, sheets: [Sheet]) -> List<List<Text>> {
 test "each stretch opens into just its plays, as they're written, from the team's side" (
   seed: u64,
 ) {
-  var rng = random.new(seed), sheets = List<Sheet>(), expected = List<List<Text>>()
+  var rng = random.new(seed), sheets = List<Text>(), expected = List<List<Text>>()
   for at, us in Side.all {
     var scribe = Scribe { rng: random.new(u64(rng.below(1_000_000))), day: at + 1, us }
     scribe.write_game()
-    sheets.push(reader.read(scribe.lines.join("\n")))
+    sheets.push(scribe.lines.join("\n"))
     for page in scribe.pages {
       if page.start > page.end or page.scored + page.conceded > 0 { expected.push(page.lines()) }
     }
   }
 
-  expect (pages_behind("\r", sheets) + pages_behind("a", sheets)).sorted() == expected.sorted()
+  write_sheets(sheets)
+  expect (pages_behind("\r") + pages_behind("a")).sorted() == expected.sorted()
 }

@@ -1,6 +1,11 @@
 import random
-import ./fixtures
+import system { FakeDisk }
+import unix { FileInfo }
+import ./desk { copy_samples, correct }
 import ./league
+import ./loader
+
+with Fs, Disk, FileInfo = FakeDisk.new()
 
 const heading = "date 2026-11-07\nteam A Suns\nA4 Jun\nA5 Migs\nteam B Tides\nB4 Boy\nB9\n"
 
@@ -117,10 +122,11 @@ test "a remark after a name or a play changes nothing" {
     ("9:17 A5 three", "# from the corner"),
     ("final 74-55", "# signed"),
   ]
-  var edits = List<(Str, Str, Text)>()
+  copy_samples()
+  plain = loader.load(["season"]).sheets
   for (line, remark) in lines {
-    edits.push(("2026-11-07", line, "{line} {remark}"))
-    expect fixtures.samples(edits) == fixtures.samples()
+    correct("2026-11-07", line, "{line} {remark}")
+    expect loader.load(["season"]).sheets == plain
   }
 }
 
@@ -146,8 +152,9 @@ test "a sheet is the same whatever remarks its lines have" (seed: u64) {
 }
 
 test "a # before a digit is part of a name" {
-  sheets =
-    fixtures.samples([("2026-11-07", "team B Tondo Tides", "team B Barangay #628 # visitors")])
+  copy_samples()
+  correct("2026-11-07", "team B Tondo Tides", "team B Barangay #628 # visitors")
+  sheets = loader.load(["season"]).sheets
   expect league.teams(sheets).map(team => "{team.name} {team.games}")
     == ["Sampaloc Suns 3", "Barangay #628 1", "Quiapo Bakers 1", "Tondo Tides 1"]
 }

@@ -80,8 +80,9 @@ fn run_clock(edit steps: List<Step>, edit now: Part, until: Int, lead: Int) {
   }
 }
 
-// A game whose lead wanders across the limits. Many plays share a time, often 5:00, 2:00 or 0:00.
-pub fn draw_game(edit rng: random.Rng, day: Int) -> Sheet {
+// Writes a game whose lead wanders across the limits. Many plays share a time, often 5:00, 2:00 or
+// 0:00.
+pub fn draw_sheet(edit rng: random.Rng, day: Int) -> Text {
   var text = ""
   for number in 1..=1 + rng.below(4) {
     var clock = [600, 300, 90][rng.below(3)], fouls = List<Text>()
@@ -119,5 +120,5 @@ pub fn draw_game(edit rng: random.Rng, day: Int) -> Sheet {
     }
   }
 
-  fixtures.game(text, day)
+  fixtures.sheet_text(text, day)
 }

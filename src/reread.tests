@@ -3,8 +3,7 @@ import io
 import random
 import system { FakeDisk }
 import unix { FileInfo }
-import ./desk { copy_samples, correct, start, take_out }
-import ./screens { down, escape, numbers, up }
+import ./desk { copy_samples, correct, down, escape, numbers, start, take_out, up }
 
 with Fs, Disk, FileInfo = FakeDisk.new()
 

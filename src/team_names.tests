@@ -2,10 +2,8 @@
 import random
 import system { FakeDisk }
 import unix { FileInfo }
-import ./desk { copy_samples, correct, start }
+import ./desk { copy_samples, correct, down, screen_after, start, up, write_sheets }
 import ./fixtures
-import ./reader
-import ./screens { down, up }
 
 with Fs, Disk, FileInfo = FakeDisk.new()
 
@@ -57,15 +55,15 @@ test "whatever the names and the width, a game's opponent and a play's team can 
   (ours, our_width) = draw_name(edit rng, "1")
   rivals = [draw_name(edit rng, "2"), draw_name(edit rng, "3")]
   plays = "period 1 10:00\nstarters A1 A2 A3 A4 A5 B1 B2 B3 B4 B5\n9:00 A1 two\n8:00 B1 two"
-  sheets = List.filled_by(2, at => {
+  write_sheets(List.filled_by(2, at => {
     (a, b) = if at == 0 { (ours, rivals[0].0) } else { (rivals[1].0, ours) }
-    reader.read(fixtures.sheet_text(plays, at + 1).replace("Suns", a).replace("Tides", b))
-  })
+    fixtures.sheet_text(plays, at + 1).replace("Suns", a).replace("Tides", b)
+  }))
 
   width = [28 + rng.below(10), 28 + rng.below(100)][rng.below(2)]
   for at, (theirs, their_width) in rivals {
     keys = "\rg{down.repeat(at)}"
-    games = screens.after(sheets, [keys], width, height: 60)
+    games = screen_after(keys, width, height: 60)
     last_row = games.find_last_where(line => line.starts_with("k")) else panic("no game is listed")
     expect games[last_row + 1..].join("").replace(" ", "").contains(theirs.replace(" ", ""))
 
@@ -73,7 +71,7 @@ test "whatever the names and the width, a game's opponent and a play's team can 
     fit = max(our_width, their_width) <= min(16, width - 19)
     (us, them) = if fit { (ours, theirs) } else { ("Us", "Them") }
     (a, b) = if at == 0 { (us, them) } else { (them, us) }
-    lines = screens.after(sheets, [keys + "\r\r"], width, height: 60)
+    lines = screen_after(keys + "\r\r", width, height: 60)
     expect lines.any(line => line.starts_with("22 9:00 {a} "))
     expect lines.any(line => line.starts_with("23 8:00 {b} "))
   }

@@ -1,6 +1,8 @@
-import ./reader
-import ./screens { down, escape, render }
-import ./sheet { Sheet }
+import system { FakeDisk }
+import unix { FileInfo }
+import ./desk { down, escape, start, write_sheets }
+
+with Fs, Disk, FileInfo = FakeDisk.new()
 
 const opener = """
   date 2026-11-07
@@ -42,18 +44,17 @@ const rematch = """
   final 0-2
   """
 
-fn sheets() -> List<Sheet> { [reader.read(opener), reader.read(rematch)] }
-
-fn screen_after(groups: [Str], width: Int = 80) -> List<Text> {
-  screens.after(sheets(), groups, width)
+fn screen_after(keys: Str, width: Int = 80) -> List<Text> {
+  write_sheets([opener, rematch])
+  desk.screen_after(keys, width)
 }
 
 test "the teams are listed, with the one that played most first" {
-  expect screen_after([""])[1..5] == ["Team Games", "Suns 2", "Bakers 1", "Tides 1"]
+  expect screen_after("")[1..5] == ["Team Games", "Suns 2", "Bakers 1", "Tides 1"]
 }
 
 test "choosing players narrows the season, and shows each one's share" {
-  lines = screen_after(["\r", "o", down.repeat(5), "f"])
+  lines = screen_after("\ro{down.repeat(5)}f")
   expect lines[..7] == [
     "Five on the Floor › Suns › 2 games",
     "On: Jun Reyes · Off: Totoy Lim",
@@ -70,56 +71,55 @@ test "choosing players narrows the season, and shows each one's share" {
 }
 
 test "a narrow screen leaves out columns before it cuts names or numbers" {
-  expect screen_after(["\r"], width: 70).has("23 Totoy Lim 6:00 2-3 -6.7 4:00 3-0 +30.0")
-  expect screen_after(["\r"], width: 60).has("23 Totoy Lim 6:00 2-3 4:00 3-0")
+  expect screen_after("\r", width: 70).has("23 Totoy Lim 6:00 2-3 -6.7 4:00 3-0 +30.0")
+  expect screen_after("\r", width: 60).has("23 Totoy Lim 6:00 2-3 4:00 3-0")
 }
 
 test "a pick can be changed, taken back or cleared" {
-  expect screen_after(["\rof"])[1] == "Off: Jun Reyes"
-  expect screen_after(["\roo"])[1] == "Any five players"
-  expect screen_after(["\ro{down}o"])[1] == "On: Jun Reyes, Migs Santos"
-  expect screen_after(["\ro{down}fc"])[1] == "Any five players"
+  expect screen_after("\rof")[1] == "Off: Jun Reyes"
+  expect screen_after("\roo")[1] == "Any five players"
+  expect screen_after("\ro{down}o")[1] == "On: Jun Reyes, Migs Santos"
+  expect screen_after("\ro{down}fc")[1] == "Any five players"
 }
 
 test "a combination is kept for its own team, and dropped for another" {
-  expect screen_after(["\ro", escape, "\r"])[1] == "On: Jun Reyes"
-  lines = screen_after(["\ro", escape, down + down + "\r"])
+  expect screen_after("\ro{escape}\r")[1] == "On: Jun Reyes"
+  lines = screen_after("\ro{escape}{down}{down}\r")
   expect lines[..2] == ["Five on the Floor › Tides › 1 game", "Any five players"]
   expect lines.has("Whole season 20:00 5 8 -3 -6.0")
 }
 
 test "a team with no listed players has nobody to choose" {
-  expect screen_after([down + "\rof"]).has("Set aside 8:00 0 2 -2 -10.0")
+  expect screen_after("{down}\rof").has("Set aside 8:00 0 2 -2 -10.0")
 }
 
 test "the best teammate is named, and b adds him" {
-  lines = screen_after(["\ro"])
+  lines = screen_after("\ro")
   expect lines.has("Best to add: Migs Santos, +8.0 per 40 over 10:00")
   expect lines.has("best 5 Migs Santos 10:00 5-3 +2 +8.0 0:00 0-0 0 –")
-  expect screen_after(["\rob"])[1] == "On: Jun Reyes, Migs Santos"
-  expect screen_after(["\r", down.repeat(5), "f"])
+  expect screen_after("\rob")[1] == "On: Jun Reyes, Migs Santos"
+  expect screen_after("\r{down.repeat(5)}f")
     .has("Best to add: Jun Reyes, +30.0 per 40 over 4:00 (a small sample)")
 }
 
 test "a tie goes to the lower jersey, even one that begins with a zero" {
   roster = "A5 Migs\nA00 Nilo\nA07 Paolo\nA8 Rey\nA10 Jun\n"
   plays = "period 1 10:00\nstarters A5 A00 A07 A8 A10\nfinal 0-0"
-  var app = App.new([reader.read("date 2026-11-07\nteam A Suns\nteam B Tides\n" + roster + plays)])
-  var session = ui.Session.new((80, 24))
-  session.send_keys("\r")
-  expect render(edit session, edit app).contains("Best to add: Nilo")
-  expect app.report.rows.map(row => row.member.jersey) == ["00", "5", "07", "8", "10"]
+  write_sheets(["date 2026-11-07\nteam A Suns\nteam B Tides\n" + roster + plays])
+  var coach = start("")
+  expect coach.press("\r").any(line => line.contains("Best to add: Nilo"))
+  expect coach.app.report.rows.map(row => row.member.jersey) == ["00", "5", "07", "8", "10"]
 }
 
 test "it says why there's nobody to add" {
-  lines = screen_after(["\rbbbbbb"])
+  lines = screen_after("\rbbbbbb")
   expect lines[1] == "On: Jun Reyes, Migs Santos, Paolo Cruz, Nilo Peña, Totoy Lim"
   expect lines.has("That's a full five, so there's nobody to add.")
-  expect screen_after(["\rf"]).has("This combination has no time on the court.")
+  expect screen_after("\rf").has("This combination has no time on the court.")
 }
 
 test "a combination opens into its stretches, and Esc comes back to the same player" {
-  lines = screen_after(["\r{down}o\r{down}"])
+  lines = screen_after("\r{down}o\r{down}")
   expect lines[..3] == [
     "Five on the Floor › Suns › Stretches",
     "On: Migs Santos",
@@ -130,15 +130,15 @@ test "a combination opens into its stretches, and Esc comes back to the same pla
     "2026-11-07 Tides 1 6:00 to 0:00 2-3 -1 4 5 7 10 23",
   ]
   expect lines.has("Jun Reyes, Migs Santos, Paolo Cruz, Nilo Peña, Totoy Lim")
-  expect screen_after(["\r{down}o\r", escape, "f"])[1] == "Off: Migs Santos"
+  expect screen_after("\r{down}o\r{escape}f")[1] == "Off: Migs Santos"
 }
 
 test "a combination that never played opens into no stretches" {
-  expect screen_after(["\rf\r\r"])[2] == "0 stretches: 0:00 played, 0 for, 0 against, 0"
+  expect screen_after("\rf\r\r")[2] == "0 stretches: 0:00 played, 0 for, 0 against, 0"
 }
 
 test "the stretches that are set aside are listed, each with its reason" {
-  lines = screen_after(["\roa"])
+  lines = screen_after("\roa")
   expect lines[2] == "3 stretches: 18:00 played, 5 for, 2 against, +3"
   expect lines[5..8] == [
     "2026-11-07 Tides 2 10:00 to 0:00 3-2 +1 5 ? ? ? ?",
@@ -146,11 +146,11 @@ test "the stretches that are set aside are listed, each with its reason" {
     "2026-11-14 Bakers 1 4:00 to 0:00 2-0 +2 conflict, line 9",
   ]
   expect lines.has("Set aside, as the sheet shows 1 of the five: Migs Santos")
-  expect screen_after(["\ra{down}"]).join(" ").contains("no five players fit both line 9")
+  expect screen_after("\ra{down}").join(" ").contains("no five players fit both line 9")
 }
 
 test "a stretch opens into its plays, with the free throws that were shot after it" {
-  lines = screen_after(["\r\r\r"])
+  lines = screen_after("\r\r\r")
   expect lines[1..4] == [
     "2026-11-07 against Tides, period 1",
     "10:00 to 6:00: 4:00 played, 3 for, 0 against, +3",
@@ -162,36 +162,36 @@ test "a stretch opens into its plays, with the free throws that were shot after 
     "16 6:00 Suns Totoy Lim in for Rey Garcia",
     "17 6:00 Suns Jun Reyes free throw made (counts at the foul) 3-0",
   ]
-  expect not screen_after(["\r\r{down}\r"]).join(" ").contains("free throw")
+  expect not screen_after("\r\r{down}\r").join(" ").contains("free throw")
 }
 
 test "a combination's lineups are compared, and each opens into its stretches" {
-  lines = screen_after(["\rol"])
+  lines = screen_after("\rol")
   expect lines[2] == "2 lineups: 10:00 played, 5 for, 3 against, +2"
   expect lines[5..7] == [
     "4 5 7 10 23 Jun, Migs, Paolo, Nilo, Totoy 6:00 2-3 -1 -6.7",
     "4 5 7 10 11 Jun, Migs, Paolo, Nilo, Rey 4:00 3-0 +3 +30.0",
   ]
-  expect screen_after(["\rol{down}\r"])[1..3] == [
+  expect screen_after("\rol{down}\r")[1..3] == [
     "On: Jun Reyes, Migs Santos, Paolo Cruz, Nilo Peña, Rey Garcia",
     "1 stretch: 4:00 played, 3 for, 0 against, +3",
   ]
-  expect screen_after(["\rol\r", escape, escape])[1] == "On: Jun Reyes"
+  expect screen_after("\rol\r{escape}{escape}")[1] == "On: Jun Reyes"
 }
 
 test "no keys can break the screen, whatever its size" (choices: List<u8>, columns: u8, rows: u8) {
-  var app = App.new(sheets()), session = ui.Session.new((columns % 120, rows % 40))
-  _ = render(edit session, edit app)
+  write_sheets([opener, rematch])
+  var coach = start("", columns % 120, rows % 40)
   for choice in choices.first_items(60) {
-    events = session.active_events()
-    session.send_event(events[choice % events.size])
-    _ = render(edit session, edit app)
-    expect app.can_go_back() == (app.screen.page is not :teams)
+    events = coach.session.active_events()
+    coach.session.send_event(events[choice % events.size])
+    _ = coach.press("")
+    expect coach.app.can_go_back() == (coach.app.screen.page is not :teams)
   }
 }
 
 test "a key is never parted from its label, whatever the width" {
-  lines = screen_after(["\r"], width: each(20..100))
+  lines = screen_after("\r", width: each(20..100))
   first = lines.find_where(line => line.starts_with("o on")) else panic("no keys are listed")
   keys = [
     "o on", "f off", "b add best", "c clear", "x clear filters", "enter stretches", "a set aside",
