@@ -48,3 +48,46 @@ pub fn describe(lineup: Lineup) -> Text {
 pub fn jerseys(players: Set<Player>) -> Text {
   players.map(each => each.key.replace("#", "")).sorted().join("")
 }
+
+// A season that's small enough to work out by hand. Only its first period has five known players.
+pub const two_games: List<Text> = [opener, rematch]
+
+const opener = """
+  date 2026-11-07
+  team A Suns
+  A4 Jun Reyes
+  A5 Migs Santos
+  A7 Paolo Cruz
+  A10 Nilo Peña
+  A11 Rey Garcia
+  A23 Totoy Lim
+  team B Tides
+  B8 Boy Ramos
+
+  period 1 10:00
+  starters A4 A5 A7 A10
+  9:00 A4 two
+  6:00 B8 foul
+  6:00 A23 for A11
+  6:00 A4 ft made
+  5:00 B8 three
+  2:00 A23 two
+
+  period 2 10:00
+  7:00 A5 three
+  1:00 B8 two
+  final 8-5
+  """
+
+const rematch = """
+  date 2026-11-14
+  team A Bakers
+  team B Suns
+  B4 Jun Reyes
+  B5 Migs Santos
+
+  period 1 8:00
+  4:00 B5 for B4
+  3:00 B4 two
+  final 0-2
+  """

@@ -1,6 +1,8 @@
+import io
 import random
 import system { FakeDisk }
 import unix { FileInfo }
+import ./desk { copy_samples, numbers, start }
 import ./fixtures { sheet_text }
 
 with Fs, Disk, FileInfo = FakeDisk.new()
@@ -63,6 +65,19 @@ test "a team can play more than once in a day" {
   Fs.write_file("day/3.txt", "date 2026-11-07 game 3\nteam A Suns\nteam B Bakers\nfinal 0-0")
   expect load(["day"]).sheets.map(game => game.date_text())
     == ["2026-11-07", "2026-11-07 game 2", "2026-11-07 game 3"]
+}
+
+test "a team's second game of a day counts, and so does a game between two other teams" {
+  copy_samples()
+  other = io.read_text("season/2026-11-07.txt").replace("Tondo Tides", "Pasay Pilots")
+  io.save("season/copy.txt", other.replace("date 2026-11-07", "date 2026-11-07 game 2"))
+  var coach = start("\r")
+  lines = coach.press("")
+  expect lines[0].ends_with("› 4 games") and numbers(lines, "Whole season") == "160:00 291 215"
+
+  io.save("season/copy.txt", other.replace("Sampaloc Suns", "Malate Kings"))
+  coach = start("")
+  expect coach.press("").has("Sampaloc Suns 3") and coach.press("").has("Malate Kings 1")
 }
 
 const teams = ["Suns", "Tides", "Bakers", "Aces", "Kings"]

@@ -1,4 +1,7 @@
+import random
 import ./fixtures
+import ./reader
+import ./replay
 import ./sheet { TeamId }
 
 const tip_off = "period 1 10:00, starters A1 A2 A3 A4 A5,"
@@ -61,4 +64,11 @@ test "a score that's only reached between free throws ends no part" {
 test "a free throw is in its foul's part, whatever is left out between them" {
   foul = "7:00 B1 foul, 7:00 A1 ft made, 7:00 B6 for B1, 7:00 A1 ft made"
   expect parts(tip_off + "9:00 A1 three, 8:00 A1 two," + foul, within_5) == ["10:00-7:00 12345 7-0"]
+}
+
+test "cutting a season with no filter on changes nothing" (seed: u64) {
+  var rng = random.new(seed)
+  sheets = List.filled_by(2, at => reader.read(replay.draw_sheet(edit rng, at + 1)))
+  whole = Season.new(sheets, TeamId.named("Suns"))
+  expect kept_of(whole, sheets, Filter {}) == whole
 }

@@ -2,6 +2,7 @@ import random
 import system { FakeDisk }
 import unix { FileInfo }
 import ./desk { down, escape, screen_after, start, write_sheets }
+import ./fixtures { two_games }
 import ./sheet { Side }
 
 with Fs, Disk, FileInfo = FakeDisk.new()
@@ -41,6 +42,23 @@ fn listed(lines: [Text]) -> List<Text> {
   heading = lines.find_where(line => line == "Line Clock Team Play Score")
     else panic("the plays aren't open")
   copy lines[heading + 1..lines.size - 1]
+}
+
+test "a stretch opens into its plays, with the free throws that were shot after it" {
+  write_sheets(two_games)
+  lines = screen_after("\r\r\r")
+  expect lines[1..4] == [
+    "2026-11-07 against Tides, period 1",
+    "10:00 to 6:00: 4:00 played, 3 for, 0 against, +3",
+    "Jun Reyes, Migs Santos, Paolo Cruz, Nilo Peña, Rey Garcia",
+  ]
+  expect lines[6..10] == [
+    "14 9:00 Suns Jun Reyes scores two 2-0",
+    "15 6:00 Tides Boy Ramos fouls",
+    "16 6:00 Suns Totoy Lim in for Rey Garcia",
+    "17 6:00 Suns Jun Reyes free throw made (counts at the foul) 3-0",
+  ]
+  expect not screen_after("\r\r{down}\r").join(" ").contains("free throw")
 }
 
 test "team B's plays are told from its own side" {

@@ -1,4 +1,4 @@
-// A slow model of the filters, from the ticket's words. It replays a game a second and a play at a
+// A slow model of the filters that README.md describes. It replays a game a second and a play at a
 // time, and shares no code with the program's own cutting.
 import random
 import ./fixtures

@@ -117,19 +117,6 @@ test "r refuses a game that's entered again with one team misspelled" {
   expect lines[2].starts_with("season/copy.txt: {on_both} ")
 }
 
-test "a team's second game of a day counts, and so does a game between two other teams" {
-  copy_samples()
-  other = opener().replace("Tondo Tides", "Pasay Pilots")
-  io.save("season/copy.txt", other.replace("date 2026-11-07", "date 2026-11-07 game 2"))
-  var coach = start("\r")
-  lines = coach.press("")
-  expect lines[0].ends_with("› 4 games") and numbers(lines, "Whole season") == "160:00 291 215"
-
-  io.save("season/copy.txt", other.replace("Sampaloc Suns", "Malate Kings"))
-  coach = start("")
-  expect coach.press("").has("Sampaloc Suns 3") and coach.press("").has("Malate Kings 1")
-}
-
 test "the first of many problems are shown whole, and leave room for the page and its keys" {
   copy_samples()
   var coach = start("\r3")
