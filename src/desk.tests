@@ -65,6 +65,14 @@ pub fn Desk.press(edit self, keys: Str) -> List<Text> {
   lines_of(@render().text())
 }
 
+// Returns the screen's lines with their own spacing, apart from the scrollbar's column.
+pub fn Desk.spaced_lines(edit self) -> List<Text> {
+  frame = @render()
+  frame.text().lines().map(line => {
+    line.char_list().first_items(frame.columns - 1).map(char => "{char}").join("").trim_end()
+  })
+}
+
 // Returns the row that's drawn as selected.
 pub fn Desk.selected(edit self) -> Text { lines_of(ui.highlighted_text(@render())).join(" ") }
 

@@ -1,4 +1,5 @@
 // Sets the filters by their keys, and reads the pages. The Suns are the samples' first team.
+import io
 import random
 import system { FakeDisk }
 import unix { FileInfo }
@@ -39,6 +40,19 @@ test "a period that no game has keeps nothing" {
   expect numbers(lines, "Filtered out") == "120:00 217 160"
   expect lines.has("Nilo Peña For: 0 on + 0 off + 0 unknown + 217 filtered out = 217")
   expect lines.has("all season Against: 0 on + 0 off + 0 unknown + 160 filtered out = 160")
+}
+
+test "a tenth period only counts when no period is chosen" {
+  copy_samples()
+  teams = "team A Sampaloc Suns\nteam B Pasay Pilots\n"
+  periods = List.filled_by(10, at => "period {at + 1} 1:00\n").join("")
+  io.save("season/2026-11-28.txt", "date 2026-11-28\n{teams}{periods}0:30 A? three\nfinal 3-0")
+  whole = screen_after("\r")
+  expect numbers(whole, "Whole season") == "130:00 220 160"
+  expect numbers(whole, "Set aside") == "23:50 26 19"
+  lines = screen_after("\r123456789")
+  expect numbers(lines, "Filtered out") == "1:00 3 0"
+  expect numbers(lines, "Set aside") == "22:50 23 19"
 }
 
 test "the lineups and the stretches are filtered too, and say so" {

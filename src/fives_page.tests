@@ -1,6 +1,6 @@
 import system { FakeDisk }
 import unix { FileInfo }
-import ./desk { down, escape, screen_after, write_sheets }
+import ./desk { copy_samples, down, escape, screen_after, start, write_sheets }
 import ./fixtures { two_games }
 
 with Fs, Disk, FileInfo = FakeDisk.new()
@@ -18,4 +18,13 @@ test "a combination's lineups are compared, and each opens into its stretches" {
     "1 stretch: 4:00 played, 3 for, 0 against, +3",
   ]
   expect screen_after("\rol\r{escape}{escape}")[1] == "On: Jun Reyes"
+}
+
+test "the columns of the lineups are spaced apart" {
+  copy_samples()
+  var coach = start("\rl")
+  expect coach.spaced_lines()[4..6] == [
+    "On the court                                          Time   Score  +/-  Per 40",
+    " 4  5  7 11 14  Jun, Migs, Paolo, Rey, Dodong        12:23   35-12  +23   +74.3",
+  ]
 }

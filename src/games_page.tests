@@ -1,6 +1,8 @@
 import system { FakeDisk }
 import unix { FileInfo }
-import ./desk { down, escape, numbers, screen_after, suns_after, up, write_sheets }
+import ./desk {
+  copy_samples, correct, down, escape, numbers, screen_after, start, suns_after, up, write_sheets,
+}
 
 with Fs, Disk, FileInfo = FakeDisk.new()
 
@@ -20,6 +22,16 @@ test "each game has its final score, the combination's numbers and the time set 
     "kept 2026-11-21 Tondo Tides 64-47 23:33 at 42-24 3:50",
   ]
   expect jun_after("g{escape}") == jun_after("")
+}
+
+test "the columns of the games are spaced apart" {
+  copy_samples()
+  var coach = start("\rl")
+  _ = coach.press("{escape}g")
+  expect coach.spaced_lines()[3..5] == [
+    "         Date       Opponent                   Final     Combination  Set aside",
+    "kept     2026-11-07 Tondo Tides                74-55  40:00 at 74-55       0:00",
+  ]
 }
 
 test "a game opens into just the combination's stretches in it" {
@@ -101,4 +113,15 @@ test "an opponent is one team, however it's capitalized, and other teams' games 
   ])
   lines = screen_after("\rgv")
   expect lines[2] == "2 of 3 games" and kept(lines) == [true, false, true]
+}
+
+test "a team's ? is a name, so two opponents that are written that way are one team" {
+  copy_samples()
+  correct("2026-11-07", "Tondo Tides", "?")
+  correct("2026-11-14", "Quiapo Bakers", "?")
+  expect screen_after("")[2..5] == ["Sampaloc Suns 3", "? 2", "Tondo Tides 1"]
+  lines = screen_after("\rgv{escape}")
+  expect lines[2] == "2 of 3 games"
+  expect numbers(lines, "This combination") == "70:00 132 98"
+  expect numbers(lines, "Filtered out") == "40:00 64 47"
 }

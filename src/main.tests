@@ -2,6 +2,7 @@
 import sockets { FakeSignals }
 import system { FakeDisk, FakeEnv, FakeLog, FakeStdin, FakeStdout }
 import unix { FakeTerminal, FileInfo }
+import ./desk
 
 const opener: [u8] = embed "../samples/2026-11-07.txt"
 const heading = "date 2026-11-07\nteam A Suns\nteam B Tides\n"
@@ -101,4 +102,39 @@ test "it doesn't start with a game that's entered again with one team misspelled
   for part in ["season/1.txt", "season/copy.txt", on_both, "another game number"] {
     expect line.contains(part)
   }
+}
+
+fn use_samples() {
+  io.remove("season/1.txt")
+  desk.copy_samples()
+}
+
+test "problems are given in the order that the sheets are read, and a copy names the first" {
+  run_as_written()
+  use_samples()
+  for name in ["a", "z"] { Fs.write_file("season/{name}.txt", opener) }
+  forfeit = "date 2026-11-28\nteam A Sampaloc Suns\nteam B Pasay Pilots\nfinal 20-0\n"
+  Fs.write_file("season/forfeit.txt", forfeit)
+  Env.arguments = ["season", "season/2026-11-21.txt"]
+  expect main() == 1
+
+  clash = "Sampaloc Suns already has a game on 2026-11-07, in season/2026-11-07.txt"
+  advice = "give one sheet another game number, as in \"game 2\" after the date"
+  expect Log.lines == [
+    "five: season/a.txt: {clash}. If that team really played twice, {advice}.",
+    "five: season/forfeit.txt:4: the plays add up to 0-0, and not 20-0",
+    "five: season/z.txt: {clash}. If that team really played twice, {advice}.",
+    "five: season/2026-11-21.txt: this sheet is named twice",
+  ]
+}
+
+test "a folder with no sheet of its own is refused, even if its subfolder is named too" {
+  run_as_written()
+  use_samples()
+  names = io.list_names("season")
+  io.make_folders("season/playoffs")
+  for name in names { io.rename("season/{name}", "season/playoffs/{name}") }
+  Env.arguments = ["season", "season/playoffs"]
+  expect main() == 1
+  expect Log.lines == ["five: season: there are no .txt sheets in this folder"]
 }

@@ -1,6 +1,6 @@
 import system { FakeDisk }
 import unix { FileInfo }
-import ./desk { down, screen_after, start, write_sheets }
+import ./desk { copy_samples, correct, down, escape, screen_after, start, suns_after, write_sheets }
 import ./fixtures { two_games }
 
 with Fs, Disk, FileInfo = FakeDisk.new()
@@ -27,6 +27,18 @@ test "a narrow screen leaves out columns before it cuts names or numbers" {
   write_sheets(two_games)
   expect screen_after("\r", width: 70).has("23 Totoy Lim 6:00 2-3 -6.7 4:00 3-0 +30.0")
   expect screen_after("\r", width: 60).has("23 Totoy Lim 6:00 2-3 4:00 3-0")
+}
+
+test "the margins are left out first and then the rates, each for off before on" {
+  (width, kept) = each(
+    (81, "71:02 124-95 +29 +16.3 35:08 70-46 +24 +27.3"),
+    (80, "71:02 124-95 +29 +16.3 35:08 70-46 +27.3"),
+    (77, "71:02 124-95 +29 +16.3 35:08 70-46 +27.3"),
+    (76, "71:02 124-95 +16.3 35:08 70-46 +27.3"),
+    (70, "71:02 124-95 +16.3 35:08 70-46"),
+    (64, "71:02 124-95 35:08 70-46"),
+  )
+  expect suns_after("", width).has("0 Nilo Peña {kept}")
 }
 
 test "a pick can be changed, taken back or cleared" {
@@ -67,4 +79,21 @@ test "it says why there's nobody to add" {
   expect lines[1] == "On: Jun Reyes, Migs Santos, Paolo Cruz, Nilo Peña, Totoy Lim"
   expect lines.has("That's a full five, so there's nobody to add.")
   expect screen_after("\rf").has("This combination has no time on the court.")
+}
+
+test "a player has his latest jersey, except in a stretch, which has that day's" {
+  copy_samples()
+  correct("2026-11-21", "B4", "B44")
+  var coach = start("\r{down.repeat(8)}")
+  expect coach.app.report.rows.size == 9 and not coach.press("").join(" ").contains("*")
+  expect coach.selected().starts_with("best 44 Jun Reyes 67:52 135-83 ")
+
+  _ = coach.press("ol")
+  expect coach.selected().starts_with("5 7 11 14 44 ")
+    and coach.selected().contains(" 12:23 35-12 ")
+
+  expect coach.press("{escape}\r")[2].starts_with("41 stretches: ")
+  expect coach.selected().starts_with("2026-11-07 ") and coach.selected().ends_with(" 0 4 5 9 14")
+  _ = coach.press(down.repeat(40))
+  expect coach.selected().starts_with("2026-11-21 ") and coach.selected().ends_with(" 0 5 9 11 44")
 }

@@ -1,6 +1,6 @@
 import system { FakeDisk }
 import unix { FileInfo }
-import ./desk { down, escape, screen_after, write_sheets }
+import ./desk { copy_samples, correct, down, escape, numbers, screen_after, write_sheets }
 import ./fixtures { two_games }
 
 with Fs, Disk, FileInfo = FakeDisk.new()
@@ -37,4 +37,23 @@ test "the stretches that are set aside are listed, each with its reason" {
   ]
   expect lines.has("Set aside, as the sheet shows 1 of the five: Migs Santos")
   expect screen_after("\ra{down}").join(" ").contains("no five players fit both line 9")
+}
+
+const starters = "starters A0 A5 A7 A9 A11"
+
+test "a sixth starter sets the period aside" {
+  copy_samples()
+  correct("2026-11-07", starters, "{starters} A4")
+  players = screen_after("\r")
+  expect numbers(players, "This combination") == "96:10 180 123"
+  expect numbers(players, "Set aside") == "23:50 37 37"
+  lines = screen_after("\ra")
+  expect lines[2].starts_with("8 stretches: ")
+  expect lines[5..7].all(line => line.ends_with(" conflict, line 24"))
+}
+
+test "a ? beside five named starters sets nothing aside" {
+  copy_samples()
+  correct("2026-11-07", starters, "{starters} A?")
+  expect numbers(screen_after("\r"), "This combination") == "106:10 194 141"
 }
