@@ -1,11 +1,12 @@
+import file_details
 import io
 import random
 import system { FakeDisk }
-import unix { FileInfo }
+import unix { FileControl, FileInfo }
 import ./desk { copy_samples, numbers, start }
 import ./fixtures { sheet_text }
 
-with Fs, Disk, FileInfo = FakeDisk.new()
+with Fs, Disk, FileInfo, FileControl = FakeDisk.new()
 
 fn problems_in(sources: [Path]) -> List<Text> {
   _ = load(sources) catch e { return e.lines }
@@ -57,6 +58,12 @@ test "a sheet that's named in two ways isn't taken for a second game" {
   Fs.write_file("season/a.txt", sheet_text(""))
   expect problems_in([each("season", "season/", "./season"), "season/a.txt"])
     == ["season/a.txt: this sheet is named twice"]
+}
+
+test "nor is a sheet that a link leads to" {
+  Fs.write_file("season/a.txt", sheet_text(""))
+  file_details.make_symlink("a.txt", "season/b.txt")
+  expect problems_in(["season"]) == ["season/b.txt: this sheet is named twice"]
 }
 
 test "a team can play more than once in a day" {
