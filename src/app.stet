@@ -5,6 +5,7 @@ import ./filter { Filter }
 import ./fives { Five }
 import ./games { Game }
 import ./league { Entry }
+import ./loader { Loaded }
 import ./narrow
 import ./report { Report }
 import ./season { Season, Stint, Tally }
@@ -54,7 +55,7 @@ pub type Page =
 pub data Screen { page: Page, row: Size = 0 }
 
 // What came of reading the sheets again.
-pub type Notice = read(sheets: Size) | refused(problems: List<Text>)
+pub type Notice = read | refused(problems: List<Text>)
 
 // The app is copied before every key, in case the view panics, so what's large is frozen.
 pub type App {
@@ -68,7 +69,7 @@ pub type App {
   pub readonly aliases: Frozen<Map<Player, Aliases>>,
   pub readonly report: Report,
   pub screen: Screen = Screen { page: :teams },
-  pub notice: Notice? = none,
+  pub readonly notice: Notice? = none,
   pub readonly has_old_numbers: Bool = false,  // Whether the last `r` was refused.
   pub readonly earlier: List<Screen> = [],     // The screens to go back through.
 }
@@ -93,9 +94,10 @@ pub type App {
     if old @has_old_numbers { @has_old_numbers }
   }
 
-pub fn App.new(take sheets: List<Sheet>, take passed_over: List<Text> = []) -> App {
-  require not sheets.is_empty()
+pub fn App.new(take loaded: Loaded) -> App {
+  require not loaded.sheets.is_empty()
 
+  Loaded { sheets, passed_over } = take loaded
   teams = league.teams(sheets)
   season = Frozen.of(Season.new(sheets, teams[0].id))
   report = Report.new(season.value, season.value, Choice {})
@@ -112,10 +114,14 @@ pub fn App.new(take sheets: List<Sheet>, take passed_over: List<Text> = []) -> A
   }
 }
 
-pub fn App.refuse_sheets(edit self, take problems: List<Text>) {
+pub fn App.note_read(edit self) { @notice = :read }
+
+pub fn App.note_refused(edit self, take problems: List<Text>) {
   @notice = :refused(problems)
   @has_old_numbers = true
 }
+
+pub fn App.dismiss_notice(edit self) { @notice = none }
 
 pub fn App.open_team(edit self, team: Entry) {
   @set_team(team)

@@ -38,8 +38,7 @@ pub type Desk { pub app: App, pub session: ui.Session, sources: List<Path> }
 
 // Starts the program, and types the keys.
 pub fn start(keys: Str, width: Int = 80, height: Int = 24, sources: [Path] = ["season"]) -> Desk {
-  loaded = loader.load(sources)
-  app = App.new(loaded.sheets, loaded.passed_over)
+  app = App.new(loader.load(sources))
   var desk = Desk { app, session: ui.Session.new((width, height)), sources }
   _ = desk.press(keys)
   desk

@@ -8,7 +8,7 @@ import system
 import terminal
 import extra/term_ui as ui
 import ./app { App }
-import ./loader { Loaded }
+import ./loader
 import ./view
 
 // Shows how a basketball team scored with chosen players on or off the court.
@@ -44,8 +44,7 @@ fn main() -> u8 {
     return 1
   }
 
-  Loaded { sheets, passed_over } = take loaded
-  var app = App.new(sheets, passed_over)
+  var app = App.new(loaded)
   ending = run_on_screen(edit app, sources) catch e {
     return io.report(1, "five: can't use the terminal: {e}")
   }

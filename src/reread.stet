@@ -1,19 +1,27 @@
 // Carries the coach's place over to sheets that have been read again. It starts afresh and makes
-// his choices again, so that no number can be left over from the old sheets.
+// his choices again, so that no number can be left over from the old loaded.sheets.
 import ./app { App, Listing, Page, Screen }
 import ./choice { Choice }
 import ./filter { Filter }
 import ./league
+import ./loader { Loaded, Problems }
 import ./sheet { Member, Player, Sheet }
 
-pub fn resume(before: App, take sheets: List<Sheet>, take passed_over: List<Text>) -> App {
-  require not sheets.is_empty()
+// Takes in all the sheets that `load` reads, or none if it fails.
+pub fn read_again(edit app: App, load: fn() -> Loaded fails Problems) {
+  loaded = load() catch problems { return app.note_refused(problems.lines) }
+  app = resume(app, loaded)
+  app.note_read()
+}
+
+fn resume(before: App, take loaded: Loaded) -> App {
+  require not loaded.sheets.is_empty()
 
   // An App's own claims tie the rest of its numbers to its sheets.
-  claim identical(result.sheets.value, old sheets) and result.has_fresh_pages()
-  claim if league.is_on_a_sheet(before.team.id, old sheets) {
+  claim identical(result.sheets.value, old loaded.sheets) and result.has_fresh_pages()
+  claim if league.is_on_a_sheet(before.team.id, old loaded.sheets) {
     result.team.id == before.team.id
-      and keeps_filter(result.filter, old sheets, before.filter, before.sheets.value)
+      and keeps_filter(result.filter, old loaded.sheets, before.filter, before.sheets.value)
       and keeps_choice(result.report.choice, before.report.choice, result.season.players)
   } else {
     result.screen.page is :teams
@@ -22,7 +30,7 @@ pub fn resume(before: App, take sheets: List<Sheet>, take passed_over: List<Text
       and result.report.choice.picks.is_empty()
   }
 
-  var app = App.new(sheets, passed_over)
+  var app = App.new(loaded)
   screens = before.earlier + [before.screen]
   app.screen.row = carried_row(screens[0], before, app)
   team = app.teams.first_where(entry => entry.id == before.team.id) else return app

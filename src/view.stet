@@ -22,7 +22,7 @@ const problem_rows = 5
 // `load` reads the sheets again.
 pub fn show(edit app: App, load: fn() -> Loaded fails Problems) {
   ui.intercept_keys(_ => {
-    app.notice = none
+    app.dismiss_notice()
     false
   })
 
@@ -62,20 +62,12 @@ pub fn show(edit app: App, load: fn() -> Loaded fails Problems) {
     }
   }
 
-  if keys.is_pressed(:char('r'), "reread") { read_again(edit app, load) }
+  // This keeps the screen waiting. `ui.hand_over` would too, and would drop the keys typed
+  // meanwhile.
+  if keys.is_pressed(:char('r'), "reread") { reread.read_again(edit app, load) }
   if app.can_go_back() and keys.is_pressed(:escape, "back") { app.go_back() }
   if keys.is_pressed(:char('q'), "quit") { ui.quit() }
   keys.show()
-}
-
-// This keeps the screen waiting. `ui.hand_over` would too, and would drop the keys typed meanwhile.
-fn read_again(edit app: App, load: fn() -> Loaded fails Problems) {
-  Loaded { sheets, passed_over } = load() catch problems {
-    return app.refuse_sheets(problems.lines)
-  }
-
-  app = reread.resume(app, sheets, passed_over)
-  app.notice = :read(app.sheets.size)
 }
 
 // What came of `r` shares the title's row, since the players' page has none to spare.
@@ -83,8 +75,8 @@ fn title(text: Str, app: App) {
   ui.row(gap: 2, () => {
     ui.label("Five on the Floor › {text}", style: Style { color: :cyan, bold: true }, width: :fill)
     if app.has_old_numbers { ui.label("Old numbers", style: cells.caution) }
-    if app.notice is some(:read(count)) {
-      unread = app.passed_over.size
+    if app.notice is some(:read) {
+      (count, unread) = (app.sheets.size, app.passed_over.size)
       more = if unread > 0 { ", passed over {unread.with_commas()}" } else { "" }
       ui.label("Read {count.with_noun("sheet", "sheets")}{more}", style: Style { color: :green })
     }
