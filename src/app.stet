@@ -2,9 +2,9 @@
 import ./alias { Aliases }
 import ./choice { Choice, Group, Pick, is_total }
 import ./filter { Filter }
-import ./fives { Five }
-import ./games { Game }
-import ./league { Entry }
+import ./fives { FiveRow }
+import ./games { GameRow }
+import ./league { LeagueTeam }
 import ./loader { Loaded }
 import ./narrow
 import ./report { Report }
@@ -47,8 +47,8 @@ spec fn Listing.lists(self, stints: [Stint], choice: Choice, group: Group) -> Bo
 pub type Page =
   | teams
   | players
-  | games(List<Game>)
-  | fives(List<Five>)
+  | games(List<GameRow>)
+  | fives(List<FiveRow>)
   | stretches(Listing)
   | plays(Stint)
 
@@ -61,8 +61,8 @@ pub type Notice = read | refused(problems: List<Text>)
 pub type App {
   pub readonly sheets: Frozen<List<Sheet>>,
   pub readonly passed_over: Frozen<List<Text>>,  // What was left unread in the sheets' folders.
-  pub readonly teams: List<Entry>,
-  pub readonly team: Entry,
+  pub readonly teams: List<LeagueTeam>,
+  pub readonly team: LeagueTeam,
   pub readonly season: Frozen<Season>,
   pub readonly filter: Filter = Filter {},
   pub readonly kept: Frozen<Season>,  // What the filter leaves of the season.
@@ -123,13 +123,13 @@ pub fn App.note_refused(edit self, take problems: List<Text>) {
 
 pub fn App.dismiss_notice(edit self) { @notice = none }
 
-pub fn App.open_team(edit self, team: Entry) {
+pub fn App.open_team(edit self, team: LeagueTeam) {
   @set_team(team)
   @open(:players)
 }
 
 // Coming back to the same team keeps its combination and its filter.
-pub fn App.set_team(edit self, team: Entry) {
+pub fn App.set_team(edit self, team: LeagueTeam) {
   if team.id != @team.id {
     @team = team
     @season = Frozen.of(Season.new(@sheets.value, team.id))
@@ -168,7 +168,7 @@ pub fn App.open_fives(edit self) { @open(:fives(fives.within(@kept.value, @repor
 
 pub fn App.open_games(edit self) { @open(:games(@games())) }
 
-fn App.games(self) -> List<Game> {
+fn App.games(self) -> List<GameRow> {
   games.of_team(@team.id, @season.value, @sheets.value, @filter, @report.choice)
 }
 

@@ -43,7 +43,7 @@ fn Choice.puts(self, stint: Stint, group: Group) -> Bool {
 // Returns the positions of the stints in one group, in order.
 pub fn Choice.positions(self, stints: [Stint], group: Group) -> List<Size> {
   claim result == range_list(0, stints.size).filter(at => @puts(stints[at], group))
-  claim adds_up(@tally(stints, group), stints, result)
+  claim is_total_at(@tally(stints, group), stints, result)
 
   var found = List<Size>()
   for at, stint in stints {
@@ -160,7 +160,7 @@ spec fn is_sum(whole: Tally, a: Tally, b: Tally, c: Tally) -> Bool {
     and whole.seconds == a.seconds + b.seconds + c.seconds
 }
 
-spec fn adds_up(whole: Tally, stints: [Stint], positions: [Size]) -> Bool {
+spec fn is_total_at(whole: Tally, stints: [Stint], positions: [Size]) -> Bool {
   whole.scored == positions.sum(at => stints.get(at)?.tally.scored else 0)
     and whole.conceded == positions.sum(at => stints.get(at)?.tally.conceded else 0)
     and whole.seconds == positions.sum(at => stints.get(at)?.tally.seconds else 0)

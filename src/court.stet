@@ -1,5 +1,4 @@
-// Works out who was on the court for one team at each moment of a period. Moment n is the one just
-// before play n, and there's one more after the last play.
+// Works out who was on the court for one team at each of a Period's moments.
 //
 // Each period stands alone, because scorers don't write down the changes that are made in a break.
 import ./conflict

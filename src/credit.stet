@@ -1,4 +1,4 @@
-// Which moment of a period each play counts at. Moment n is the one just before play n.
+// Which of a Period's moments each play counts at.
 import ./sheet { Play, Side }
 
 // Returns the moment whose lineups get the credit for a play, or none for a free throw that no foul

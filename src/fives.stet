@@ -7,10 +7,11 @@ import ./evidence { is_within, no_more_than }
 import ./season { Season, Stint, Tally }
 import ./sheet { Member, Player }
 
-pub data Five { members: List<Member>, tally: Tally }
+// One lineup in the list, with its numbers.
+pub data FiveRow { members: List<Member>, tally: Tally }
 
 // Returns the combination that has just these five on the court.
-pub fn Five.choice(self) -> Choice {
+pub fn FiveRow.choice(self) -> Choice {
   claim every lineup: Lineup { result.is_met_by(lineup) == are_on_court(@members, lineup) }
 
   var choice = Choice {}
@@ -27,21 +28,21 @@ pub fn Five.choice(self) -> Choice {
 }
 
 // Returns each lineup that fits the combination, with the one that played longest first.
-pub fn within(whole: Season, choice: Choice) -> List<Five> {
+pub fn within(whole: Season, choice: Choice) -> List<FiveRow> {
   // The lineups add up to the combination.
-  claim adds_up(result.map(five => five.tally), whole.stints, choice)
+  claim make_up_combination(result.map(row => row.tally), whole.stints, choice)
 
   // Each has the numbers of just the stints that it opens into.
   claim if whole.lists_everyone() {
-    every five in result {
-      is_total(five.tally, whole.stints, lineup => are_on_court(five.members, lineup))
+    every row in result {
+      is_total(row.tally, whole.stints, lineup => are_on_court(row.members, lineup))
     }
   }
 
   // Each of the combination's stints is under one lineup, and no other stint is under any.
   claim if whole.lists_everyone() {
     every stint in whole.stints {
-      result.count(five => are_on_court(five.members, stint.stretch.lineup))
+      result.count(row => are_on_court(row.members, stint.stretch.lineup))
         == Int(choice.is_met_by(stint.stretch.lineup))
     }
   }
@@ -49,17 +50,17 @@ pub fn within(whole: Season, choice: Choice) -> List<Five> {
   tallies = tallies_by_members(whole, choice)
   proof keys_are_lineups(tallies, whole, choice)
   tallies.entry_list()
-    .map(entry => Five { members: entry.key, tally: entry.value })
-    .sorted_by(five => -five.tally.seconds)
+    .map(entry => FiveRow { members: entry.key, tally: entry.value })
+    .sorted_by(row => -row.tally.seconds)
 }
 
 fn tallies_by_members(whole: Season, choice: Choice) -> Map<List<Member>, Tally> {
-  claim adds_up(result.values(), whole.stints, choice)
+  claim make_up_combination(result.values(), whole.stints, choice)
   claim is_grouping(result, whole.stints, whole.players, choice)
 
   var tallies = Map<List<Member>, Tally>()
   for at, stint in whole.stints {
-    invariant adds_up(tallies.values(), whole.stints[..at], choice)
+    invariant make_up_combination(tallies.values(), whole.stints[..at], choice)
     invariant is_grouping(tallies, whole.stints[..at], whole.players, choice)
 
     if choice.group_of(stint.stretch.lineup) is :matching {
@@ -106,7 +107,7 @@ spec fn is_sum(whole: Tally, a: Tally, b: Tally) -> Bool {
     and whole.conceded == a.conceded + b.conceded
 }
 
-spec fn adds_up(parts: [Tally], stints: [Stint], choice: Choice) -> Bool {
+spec fn make_up_combination(parts: [Tally], stints: [Stint], choice: Choice) -> Bool {
   parts.sum(part => part.seconds) == stints.sum(stint => if choice.is_met_by(stint.stretch.lineup) {
     stint.tally.seconds
   } else {

@@ -15,7 +15,7 @@ test "the same five are one lineup, in whatever order they came in" {
     """)
   suns = Season.new([game], TeamId.named("Suns"))
   found = within(suns, Choice {})
-  expect found.map(five => five.members.map(member => member.jersey).join("")) == ["23456", "12345"]
+  expect found.map(row => row.members.map(member => member.jersey).join("")) == ["23456", "12345"]
   expect found[1].tally == Tally { seconds: 180, scored: 5, conceded: 0 }
   expect found[1].choice().positions(suns.stints, :matching) == [0, 2]
   expect within(suns, found[0].choice()) == [found[0]]

@@ -2,7 +2,7 @@
 import extra/term_ui as ui
 import ./app { App }
 import ./cells { number_column }
-import ./fives { Five }
+import ./fives { FiveRow }
 import ./shortcuts { Shortcuts }
 
 const columns = [
@@ -14,7 +14,7 @@ const columns = [
   number_column(" Per 40"),
 ]
 
-pub fn show(edit app: App, edit keys: Shortcuts, lineups: [Five]) {
+pub fn show(edit app: App, edit keys: Shortcuts, lineups: [FiveRow]) {
   cells.tally_sentence(lineups.size.with_noun("lineup", "lineups"), app.report.matching)
   ui.separator()
   app.screen.row = cells.list("fives", columns, lineups.size, app.screen.row, at => {

@@ -7,7 +7,7 @@ import ./sheet { Sheet, Side, TeamId }
 
 // `position` is among the sheets, and `side` is the team's own. The tallies are under the other
 // three filters, even if the game is left out.
-pub data Game { position: Size, side: Side, matching: Tally, set_aside: Tally }
+pub data GameRow { position: Size, side: Side, matching: Tally, set_aside: Tally }
 
 pub fn of_team(
   team: TeamId,
@@ -15,21 +15,21 @@ pub fn of_team(
   sheets: [Sheet],
   filter: Filter,
   choice: Choice,
-) -> List<Game> {
+) -> List<GameRow> {
   // Each of the team's games is listed, in order, with the sums of the stints that it opens into.
-  claim result.map(game => game.position)
+  claim result.map(row => row.position)
     == range_list(0, sheets.size).filter(at => sheets[at].a.id == team or sheets[at].b.id == team)
-  claim every game in result {
-    stints = narrow.kept_in_game(whole, sheets, filter, game.position)
-    is_total(game.matching, stints, lineup => choice.is_in(lineup, :matching))
-      and is_total(game.set_aside, stints, lineup => choice.is_in(lineup, :set_aside))
+  claim every row in result {
+    stints = narrow.kept_in_game(whole, sheets, filter, row.position)
+    is_total(row.matching, stints, lineup => choice.is_in(lineup, :matching))
+      and is_total(row.set_aside, stints, lineup => choice.is_in(lineup, :set_aside))
   }
 
-  var games = List<Game>()
-  for position, each in sheets {
-    side = each.side_of(team) else continue
+  var rows = List<GameRow>()
+  for position, game in sheets {
+    side = game.side_of(team) else continue
     stints = narrow.kept_in_game(whole, sheets, filter, position)
-    games.push(Game {
+    rows.push(GameRow {
       position,
       side,
       matching: choice.tally(stints, :matching),
@@ -37,5 +37,5 @@ pub fn of_team(
     })
   }
 
-  games
+  rows
 }

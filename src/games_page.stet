@@ -4,7 +4,7 @@ import extra/tui { Run }
 import ./app { App }
 import ./cells { number_column, plain }
 import ./filter { Filter }
-import ./games { Game }
+import ./games { GameRow }
 import ./sheet { Sheet, Team }
 import ./shortcuts { Shortcuts }
 
@@ -17,7 +17,7 @@ const columns = [
   number_column(" Set aside"),
 ]
 
-pub fn show(edit app: App, edit keys: Shortcuts, rows: [Game]) {
+pub fn show(edit app: App, edit keys: Shortcuts, rows: [GameRow]) {
   ui.separator()
   app.screen.row = cells.list("games", columns, rows.size, app.screen.row, at => {
     game_cells(rows[at], app.sheets[rows[at].position], app.filter)
@@ -44,13 +44,15 @@ pub fn show(edit app: App, edit keys: Shortcuts, rows: [Game]) {
   if keys.is_pressed(:char('x'), "clear filters") { app.set_filter(Filter {}) }
 }
 
-fn opponent(row: Game, sheets: [Sheet]) -> read Team { sheets[row.position].team(row.side.other()) }
+fn opponent(row: GameRow, sheets: [Sheet]) -> read Team {
+  sheets[row.position].team(row.side.other())
+}
 
-fn leave_out_just(edit app: App, rows: [Game]) {
+fn leave_out_just(edit app: App, rows: [GameRow]) {
   app.set_filter(Filter { ..app.filter, left_out: Set.of(rows.map(row => row.position)) })
 }
 
-fn game_cells(row: Game, game: Sheet, filter: Filter) -> List<Run> {
+fn game_cells(row: GameRow, game: Sheet, filter: Filter) -> List<Run> {
   [
     if filter.keeps_game(row.position) {
       plain("kept")

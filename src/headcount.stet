@@ -4,15 +4,15 @@ import ./evidence { Clue, all_agree, is_swap, is_within, leads_to, no_more_than 
 import ./sheet { Player }
 
 // The players who have shown up since some moment. At least `on_court` of them are still there.
-type Group { players: Set<Player> = Set(), on_court: Int = 0 }
+type Cohort { players: Set<Player> = Set(), on_court: Int = 0 }
 
-// A group starts with the period, and whenever an unnamed player leaves. The newest is first.
-pub type Headcount { groups: List<Group> }
+// A cohort starts with the period, and whenever an unnamed player leaves. The newest is first.
+pub type Headcount { cohorts: List<Cohort> }
 
 pub fn Headcount.new() -> Headcount {
   claim every court: Set<Player> { result.is_true_of(court) }
 
-  Headcount { groups: [Group {}] }
+  Headcount { cohorts: [Cohort {}] }
 }
 
 // Returns false if this clue can't be true along with the earlier ones.
@@ -24,21 +24,21 @@ pub fn Headcount.follow(edit self, clue: Clue) -> Bool {
   }
 
   spec earlier = self
-  for at in 0..@groups.size {
+  for at in 0..@cohorts.size {
     invariant every before: Set<Player>, after: Set<Player> {
       if before.size == 5 and earlier.is_true_of(before) and leads_to(clue, before, after) {
-        (every i in 0..at { holds(@groups[i], after) })
-          and every i in at..@groups.size { holds(@groups[i], before) }
+        (every i in 0..at { holds(@cohorts[i], after) })
+          and every i in at..@cohorts.size { holds(@cohorts[i], before) }
       }
     }
 
-    if not @groups[at].follow(clue) { return false }
+    if not @cohorts[at].follow(clue) { return false }
   }
 
   if clue is :swap(joins, none) {
-    var newest = Group {}
+    var newest = Cohort {}
     newest.see(joins)
-    @groups = without_needless([newest] + @groups)
+    @cohorts = without_needless([newest] + @cohorts)
   }
 
   true
@@ -52,16 +52,16 @@ pub fn Headcount.five(self) -> Set<Player>? {
     }
   }
 
-  group = try @groups.first_where(each => each.on_court == 5 and each.players.size == 5)
+  cohort = try @cohorts.first_where(each => each.on_court == 5 and each.players.size == 5)
   prove every court: Set<Player> {
     if court.size == 5 and @is_true_of(court) {
-      is_within(group.players, court) and is_within(court, group.players)
+      is_within(cohort.players, court) and is_within(court, cohort.players)
     }
   } by {
-    no_more_than(group.players, court)
+    no_more_than(cohort.players, court)
   }
 
-  group.players
+  cohort.players
 }
 
 // Whether a player has to be on the court now, because with him on the bench the clues from `next`
@@ -75,8 +75,8 @@ pub fn Headcount.needs(self, player: Player, clues: [Clue], next: Size) -> Bool 
   }
 
   var usual = copy self, without_him = copy self
-  for edit group in without_him.groups { group.rule_out(player) }
-  if not without_him.groups.all(group => group.is_possible()) { return true }
+  for edit cohort in without_him.cohorts { cohort.rule_out(player) }
+  if not without_him.cohorts.all(cohort => cohort.is_possible()) { return true }
   for at in next..clues.size {
     invariant every courts: List<Set<Player>> {
       if all_agree(clues, courts) and @is_true_of(courts[next]) and not courts[next].has(player) {
@@ -93,24 +93,24 @@ pub fn Headcount.needs(self, player: Player, clues: [Clue], next: Size) -> Bool 
   false
 }
 
-// An older group has all of a newer one's players, so it only matters if it has more on the court.
-// That leaves at most six groups, however long the period is.
-fn without_needless(groups: [Group]) -> List<Group> {
+// An older cohort has all of a newer one's players, so it only matters if it has more on the court.
+// That leaves at most six cohorts, however long the period is.
+fn without_needless(cohorts: [Cohort]) -> List<Cohort> {
   claim every court: Set<Player> {
-    if every group in groups { holds(group, court) } {
-      every group in result { holds(group, court) }
+    if every cohort in cohorts { holds(cohort, court) } {
+      every cohort in result { holds(cohort, court) }
     }
   }
 
-  var kept = List<Group>()
-  for group in groups {
-    if kept.all(newer => newer.on_court < group.on_court) { kept.push(group) }
+  var kept = List<Cohort>()
+  for cohort in cohorts {
+    if kept.all(newer => newer.on_court < cohort.on_court) { kept.push(cohort) }
   }
 
   kept
 }
 
-fn Group.follow(edit self, clue: Clue) -> Bool {
+fn Cohort.follow(edit self, clue: Clue) -> Bool {
   claim every before: Set<Player>, after: Set<Player> {
     if before.size == 5 and holds(old self, before) and leads_to(clue, before, after) {
       result and holds(self, after)
@@ -134,7 +134,7 @@ fn Group.follow(edit self, clue: Clue) -> Bool {
 }
 
 // Notes that a player is on the court.
-fn Group.see(edit self, player: Player?) {
+fn Cohort.see(edit self, player: Player?) {
   claim if player is some(named) { @players.has(named) }
   claim every court: Set<Player> {
     if holds(old self, court) and (if player is some(named) { court.has(named) }) {
@@ -146,7 +146,7 @@ fn Group.see(edit self, player: Player?) {
 }
 
 // Notes that a player is on the bench, so that those on the court are among the others.
-fn Group.rule_out(edit self, player: Player?) {
+fn Cohort.rule_out(edit self, player: Player?) {
   claim every court: Set<Player> {
     if holds(old self, court) and (if player is some(named) { not court.has(named) }) {
       holds(self, court)
@@ -156,7 +156,7 @@ fn Group.rule_out(edit self, player: Player?) {
   if player is some(named) { @players.swap_remove(named) }
 }
 
-fn Group.substitute(edit self, joins: Player?, leaves: Player?) {
+fn Cohort.substitute(edit self, joins: Player?, leaves: Player?) {
   claim every before: Set<Player>, after: Set<Player> {
     if holds(old self, before) and leads_to(:swap(joins, leaves), before, after) {
       holds(self, after)
@@ -176,7 +176,7 @@ fn Group.substitute(edit self, joins: Player?, leaves: Player?) {
   @see(joins)
 }
 
-fn Group.is_possible(self) -> Bool {
+fn Cohort.is_possible(self) -> Bool {
   claim every court: Set<Player> {
     if court.size == 5 and holds(self, court) { result }
   } by {
@@ -187,11 +187,11 @@ fn Group.is_possible(self) -> Bool {
 }
 
 pub spec fn Headcount.is_true_of(self, court: Set<Player>) -> Bool {
-  every group in @groups { holds(group, court) }
+  every cohort in @cohorts { holds(cohort, court) }
 }
 
-spec fn holds(group: Group, court: Set<Player>) -> Bool {
-  group.on_court <= overlap(group.players, court)
+spec fn holds(cohort: Cohort, court: Set<Player>) -> Bool {
+  cohort.on_court <= overlap(cohort.players, court)
 }
 
 spec fn overlap(players: Set<Player>, court: Set<Player>) -> Int {

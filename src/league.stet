@@ -1,28 +1,29 @@
 // The games that have been loaded, and the teams that played them.
 import ./sheet { Sheet, Team, TeamId }
 
-pub data Entry { id: TeamId, name: Text, games: Int }
+// A team across all of the sheets, with how many of them it's on.
+pub data LeagueTeam { id: TeamId, name: Text, games: Int }
 
 // The team with the most games comes first, since that's usually the coach's own.
-pub fn teams(sheets: [Sheet]) -> List<Entry> {
+pub fn teams(sheets: [Sheet]) -> List<LeagueTeam> {
   claim every team: TeamId {
-    (any entry in result { entry.id == team }) == is_on_a_sheet(team, sheets)
+    (any each in result { each.id == team }) == is_on_a_sheet(team, sheets)
   }
 
-  var entries = Map<TeamId, Entry>()
+  var by_id = Map<TeamId, LeagueTeam>()
   for at, game in sheets {
-    invariant every id, entry in entries { entry.id == id }
-    invariant every team: TeamId { entries.has(team) == is_on_a_sheet(team, sheets[..at]) }
+    invariant every id, each in by_id { each.id == id }
+    invariant every team: TeamId { by_id.has(team) == is_on_a_sheet(team, sheets[..at]) }
 
-    count_game(edit entries, game.a)
-    count_game(edit entries, game.b)
+    count_game(edit by_id, game.a)
+    count_game(edit by_id, game.b)
   }
 
-  entries.values().sorted_by(entry => (-entry.games, entry.id.key[..]))
+  by_id.values().sorted_by(each => (-each.games, each.id.key[..]))
 }
 
-fn count_game(edit entries: Map<TeamId, Entry>, team: Team) {
-  entries.get_or_insert(team.id, Entry { id: team.id, name: team.name, games: 0 }).games += 1
+fn count_game(edit by_id: Map<TeamId, LeagueTeam>, team: Team) {
+  by_id.get_or_insert(team.id, LeagueTeam { id: team.id, name: team.name, games: 0 }).games += 1
 }
 
 pub spec fn is_on_a_sheet(team: TeamId, sheets: [Sheet]) -> Bool {

@@ -6,7 +6,7 @@ import ./app { App }
 import ./cells { faint, number_column, plain, strong }
 import ./choice { Choice, Pick }
 import ./filter { Filter }
-import ./report { Report, Row }
+import ./report { Report, PlayerRow }
 import ./season { Tally }
 import ./sheet { Sheet }
 import ./shortcuts { Shortcuts }
@@ -179,7 +179,7 @@ fn width_of(column: Size, rows: [List<Run>]) -> Int {
   widest
 }
 
-fn player_cells(row: Row, is_best: Bool, has_alias: Bool) -> List<Run> {
+fn player_cells(row: PlayerRow, is_best: Bool, has_alias: Bool) -> List<Run> {
   mark = match row.pick {
     some(:on) => Run { text: "ON", style: Style { color: :green, bold: true } }
     some(:off) => Run { text: "OFF", style: Style { color: :red, bold: true } }
@@ -209,7 +209,7 @@ fn alias_warning(aliases: Aliases, sheets: [Sheet], filter: Filter) {
 }
 
 // Shows how the selected player's season adds up to the team's.
-fn season_sums(report: Report, row: Row, filter: Filter) {
+fn season_sums(report: Report, row: PlayerRow, filter: Filter) {
   sums = [
     "For:     " + sum_text(report, row, filter, tally => tally.scored),
     "Against: " + sum_text(report, row, filter, tally => tally.conceded),
@@ -231,7 +231,7 @@ fn season_sums(report: Report, row: Row, filter: Filter) {
   })
 }
 
-fn sum_text(report: Report, row: Row, filter: Filter, points: fn(Tally) -> Int) -> Text {
+fn sum_text(report: Report, row: PlayerRow, filter: Filter, points: fn(Tally) -> Int) -> Text {
   known = "{points(row.overall.on)} on + {points(row.overall.off)} off"
   rest = if filter.is_on() { " + {points(report.filtered_out)} filtered out" } else { "" }
   "{known} + {points(report.set_aside)} unknown{rest} = {points(report.total)}"

@@ -4,7 +4,7 @@ import ./season { Season, Stint, Tally }
 import ./sheet { Member, Player }
 
 // `within` divides the rest of the combination by this player, and `overall` all that's kept.
-pub data Row { member: Member, pick: Pick?, within: OnOff, overall: OnOff }
+pub data PlayerRow { member: Member, pick: Pick?, within: OnOff, overall: OnOff }
 
 pub data Report {
   choice: Choice,
@@ -13,7 +13,7 @@ pub data Report {
   set_aside: Tally,
   filtered_out: Tally,
   total: Tally,
-  rows: List<Row>,
+  rows: List<PlayerRow>,
 }
 
 // `kept` is what the filters leave of the whole season.
@@ -33,10 +33,10 @@ pub fn Report.new(whole: Season, kept: Season, choice: Choice) -> Report {
   }
 }
 
-fn row_of(member: Member, kept: Season, choice: Choice) -> Row {
+fn row_of(member: Member, kept: Season, choice: Choice) -> PlayerRow {
   claim result.member == member and result.is_true_of(kept, choice)
 
-  Row {
+  PlayerRow {
     member,
     pick: choice.picks.get(member.player),
     within: choice.on_and_off(kept.stints, member.player),
@@ -94,7 +94,7 @@ pub spec fn Report.is_true_of(self, whole: Season, kept: Season) -> Bool {
     }
 }
 
-spec fn Row.is_true_of(self, kept: Season, choice: Choice) -> Bool {
+spec fn PlayerRow.is_true_of(self, kept: Season, choice: Choice) -> Bool {
   player = @member.player
   @pick == choice.picks.get(player)
     and choice.divides(@within, kept.stints, player)

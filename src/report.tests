@@ -30,7 +30,7 @@ fn season_of(games: [Game]) -> Season {
 
 fn unfiltered(whole: Season, choice: Choice) -> Report { Report.new(whole, whole, choice) }
 
-fn Report.row(self, player: Int) -> Row {
+fn Report.row(self, player: Int) -> PlayerRow {
   @rows.first_where(row => row.member.name == "#{player}") else panic("he has no row")
 }
 
@@ -81,13 +81,13 @@ test "any combination has its true lineups and best teammate" (seed: u64, picks:
 
   var sum = Tally {}
   lineups = fives.within(whole, choice)
-  for five in lineups {
-    players = five.members.filter_map(member => member.name.trim_prefix("#").to_int())
-    expect players.size == 5 and five.tally == truth(games, players, [])
-    sum = plus(sum, five.tally)
+  for row in lineups {
+    players = row.members.filter_map(member => member.name.trim_prefix("#").to_int())
+    expect players.size == 5 and row.tally == truth(games, players, [])
+    sum = plus(sum, row.tally)
   }
 
-  expect sum == report.matching and lineups.map(five => -five.tally.seconds).is_sorted()
+  expect sum == report.matching and lineups.map(row => -row.tally.seconds).is_sorted()
 
   rivals = List
     .filled_by(8, at => at + 1)

@@ -33,7 +33,7 @@ fn resume(before: App, take loaded: Loaded) -> App {
   var app = App.new(loaded)
   screens = before.earlier + [before.screen]
   app.screen.row = carried_row(screens[0], before, app)
-  team = app.teams.first_where(entry => entry.id == before.team.id) else return app
+  team = app.teams.first_where(each => each.id == before.team.id) else return app
   app.set_team(team)
   app.set_filter(carried_filter(before.filter, before.sheets.value, app.sheets.value))
   app.choose(carried_choice(before.report.choice, app.season.players))
@@ -92,8 +92,8 @@ fn carried_row(screen: Screen, before: App, app: App) -> Size {
       app.season.players,
       (was, member) => was.player == member.player,
     )
-    (:games(listed), :games(games)) => follow(screen.row, listed, games, (was, game) => {
-      before.sheets[was.position].is_same_game(app.sheets[game.position])
+    (:games(listed), :games(rows)) => follow(screen.row, listed, rows, (was, row) => {
+      before.sheets[was.position].is_same_game(app.sheets[row.position])
     })
     (_, :fives(lineups)) => nearest_row(screen.row, lineups.size)
     (_, :stretches(listing)) => nearest_row(screen.row, listing.positions.size)

@@ -94,7 +94,7 @@ fn stints_of(period: Period, side: Side, game: Size, at: Size) -> List<Stint> {
     == period.plays.sum(play => play.points_for(side.other()))
   claim result.sum(stint => stint.tally.seconds) == period.length
   claim every stint in result {
-    stint.game == game and stint.period == at and is_part_of(stint, period, side)
+    stint.game == game and stint.period == at and is_stretch_of(stint, period, side)
   }
 
   stretches = stretch.cut(period, side)
@@ -157,10 +157,10 @@ pub spec fn comes_from(stint: Stint, sheets: [Sheet], team: TeamId) -> Bool {
 }
 
 spec fn is_cut_from(stint: Stint, game: Sheet, side: Side) -> Bool {
-  stint.period < game.periods.size and is_part_of(stint, game.periods[stint.period], side)
+  stint.period < game.periods.size and is_stretch_of(stint, game.periods[stint.period], side)
 }
 
-spec fn is_part_of(stint: Stint, period: Period, side: Side) -> Bool {
+spec fn is_stretch_of(stint: Stint, period: Period, side: Side) -> Bool {
   own = stint.stretch
   stretch.cut(period, side) returns _
     and (any each in stretch.cut(period, side) { identical(each, own) })

@@ -80,11 +80,13 @@ pub spec fn Play.is_from(self, side: Side, roster: [Member]) -> Bool {
 }
 
 // The plays are in the order that they happened, which also settles those at the same time.
+//
+// They divide the period into moments. Moment n is the one just before play n, and there's one more
+// after the last play. It lasts from the clock of the play before it until that of play n.
 pub data Period { length: Seconds, plays: List<Play> = [] }
 
 pub fn Period.points(self, side: Side) -> Int { @plays.sum(play => play.points_for(side)) }
 
-// Moment n lasts from the clock of the play before it until that of play n.
 pub spec fn Period.clock_from(self, moment: Int) -> Int {
   if 0 < moment <= @plays.size { @plays[moment - 1].clock } else { @length }
 }

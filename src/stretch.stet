@@ -3,10 +3,9 @@ import ./court { Lineup }
 import ./credit { Credit }
 import ./sheet { Member, Period, Play, Player, Seconds, Side }
 
-// It covers the period's moments from `first` to `last`, where moment n is the one just before play
-// n. `credits` has the plays of both teams that count here. That includes the free throws for a
-// foul in this stretch, even if they were shot after it ended. A filter cuts a stretch into parts,
-// which are stretches too.
+// It covers a Period's moments from `first` to `last`. `credits` has the plays of both teams that
+// count here. That includes the free throws for a foul in this stretch, even if they were shot
+// after it ended. A filter cuts a stretch into parts, which are stretches too.
 pub data Stretch {
   side: Side,
   first: Size,

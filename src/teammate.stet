@@ -1,6 +1,6 @@
 // Which player to add to a combination next.
 import ./choice { Choice, is_total }
-import ./report { Report, Row }
+import ./report { Report, PlayerRow }
 import ./season { Season, Tally }
 import ./sheet { Member }
 
@@ -11,7 +11,7 @@ pub fn is_small_sample(together: Tally) -> Bool { together.seconds < enough_seco
 
 // Returns the position of the best teammate to add, or none if nobody else played with the
 // combination.
-pub fn best(rows: [Row]) -> Size? {
+pub fn best(rows: [PlayerRow]) -> Size? {
   claim (result is none) == not rows.any(row => row.pick is none and row.within.on.seconds > 0)
   claim if result is some(at) {
     at < rows.size

@@ -2,11 +2,11 @@ import ./choice { OnOff, Pick }
 import ./fixtures
 import ./sheet { Member }
 
-fn row(minutes: Int, margin: Int, pick: Pick? = none) -> Row {
+fn row(minutes: Int, margin: Int, pick: Pick? = none) -> PlayerRow {
   on = Tally { seconds: minutes * 60, scored: 50 + margin, conceded: 50 }
   split = OnOff { on, off: Tally {} }
   member = Member { player: fixtures.player(1), jersey: "1", name: "#1" }
-  Row { member, pick, within: split, overall: split }
+  PlayerRow { member, pick, within: split, overall: split }
 }
 
 test "the best rate wins, and not the largest margin" {
