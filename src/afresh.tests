@@ -34,7 +34,7 @@ fn names(coach: Desk) -> List<Text> {
   match app.screen.page {
     :teams => app.teams.map(team => team.name)
     :games(rows) => rows.map(row => {
-      game = app.sheets[row.position]
+      game = app.sheets[row.game_index]
       "{game.date} {game.a.name} {game.b.name}"
     })
     else => app.report.rows.map(row => row.member.name)

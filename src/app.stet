@@ -9,26 +9,33 @@ import ./loader { Loaded }
 import ./narrow
 import ./report { Report }
 import ./season { Season, Stint, Tally }
-import ./sheet { Player, Sheet }
+import ./sheet { GameIndex, Player, Sheet }
 
-// One group of the stints in `source`, as a combination divides them. If they're from just one
-// game, `game` is its position among the sheets.
+// One group of the stints in `source`, as a combination divides them. It has a `game_index` if
+// they're from just one game.
 pub data Listing {
   source: Frozen<Season>,
-  game: Size?,
+  game_index: GameIndex?,
   choice: Choice,
   group: Group,
   positions: List<Size>,
   tally: Tally,
 }
 
-fn Listing.new(source: Frozen<Season>, choice: Choice, group: Group, game: Size?) -> Listing {
+fn Listing.new(
+  source: Frozen<Season>,
+  choice: Choice,
+  group: Group,
+  game_index: GameIndex?,
+) -> Listing {
   claim result.lists(source.stints, choice, group)
-  claim identical(result.choice, choice) and result.group == group and result.game == game
+  claim identical(result.choice, choice)
+    and result.group == group
+    and result.game_index == game_index
 
   Listing {
     source,
-    game,
+    game_index,
     choice,
     group,
     positions: choice.positions(source.stints, group),
@@ -179,17 +186,17 @@ pub fn App.open_stretches(edit self, choice: Choice, group: Group) {
 }
 
 // Opens the combination's stretches in one game, even if it's left out.
-pub fn App.open_game(edit self, game: Size) {
+pub fn App.open_game(edit self, game_index: GameIndex) {
   claim @screen.page is :stretches(listing)
     and listing.lists(
-      narrow.kept_in_game(@season.value, @sheets.value, @filter, game),
+      narrow.kept_in_game(@season.value, @sheets.value, @filter, game_index),
       @report.choice,
       :matching,
     )
 
-  stints = narrow.kept_in_game(@season.value, @sheets.value, @filter, game)
+  stints = narrow.kept_in_game(@season.value, @sheets.value, @filter, game_index)
   source = Frozen.of(Season { players: @season.players, stints })
-  @open(:stretches(Listing.new(source, @report.choice, :matching, game)))
+  @open(:stretches(Listing.new(source, @report.choice, :matching, game_index)))
 }
 
 pub fn App.open(edit self, take page: Page) {
@@ -225,8 +232,8 @@ spec fn App.is_fresh(self, page: Page) -> Bool {
       games.of_team(@team.id, @season.value, @sheets.value, @filter, @report.choice),
     )
     :fives(lineups) => identical(lineups, fives.within(@kept.value, @report.choice))
-    :stretches(listing) => if listing.game is some(game) {
-      stints = narrow.kept_in_game(@season.value, @sheets.value, @filter, game)
+    :stretches(listing) => if listing.game_index is some(game_index) {
+      stints = narrow.kept_in_game(@season.value, @sheets.value, @filter, game_index)
       listing.lists(stints, @report.choice, :matching)
     } else {
       listing.lists(@kept.stints, listing.choice, listing.group)

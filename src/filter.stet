@@ -1,5 +1,5 @@
 // Which of a season's play the coach wants to look at.
-import ./sheet { Seconds }
+import ./sheet { GameIndex, Seconds }
 
 // The end of each period, from when the clock shows `start`. No period is longer than 99:59.
 pub table Window | start: Seconds {
@@ -16,22 +16,20 @@ pub table Gap | points: Int? {
   within_5    | 5
 }
 
-// `left_out` has the positions among the sheets of some of the team's games. `periods` has the
-// numbers that the sheets give, which start at 1.
+// `left_out` has some of the team's games. Periods are numbered as on the sheets, from 1.
 pub data Filter {
-  left_out: Set<Size> = Set(),
-  periods: Set<Int> = Set(),
+  left_out: Set<GameIndex> = Set(),
+  period_numbers: Set<Int> = Set(),
   window: Window = :whole,
   gap: Gap = :any_score,
 }
 
 pub fn Filter.is_on(self) -> Bool { self != Filter {} }
 
-pub fn Filter.keeps_game(self, game: Size) -> Bool { not @left_out.has(game) }
+pub fn Filter.keeps_game(self, game_index: GameIndex) -> Bool { not @left_out.has(game_index) }
 
-// `period` is a position in its game.
-pub fn Filter.keeps_period(self, period: Size) -> Bool {
-  @periods.is_empty() or @periods.has(period + 1)
+pub fn Filter.keeps_period(self, number: Int) -> Bool {
+  @period_numbers.is_empty() or @period_numbers.has(number)
 }
 
 // `lead` is how far either team is ahead, and is negative if it's behind.
@@ -41,14 +39,14 @@ pub fn Filter.keeps_lead(self, lead: Int) -> Bool {
 }
 
 // Leaves out a game, or keeps it again.
-pub fn Filter.toggling_game(take self, game: Size) -> Filter {
-  if not @left_out.swap_remove(game) { @left_out.add(game) }
+pub fn Filter.toggling_game(take self, game_index: GameIndex) -> Filter {
+  if not @left_out.swap_remove(game_index) { @left_out.add(game_index) }
   self
 }
 
 // Chooses a period, or takes it back.
 pub fn Filter.toggling_period(take self, number: Int) -> Filter {
-  if not @periods.swap_remove(number) { @periods.add(number) }
+  if not @period_numbers.swap_remove(number) { @period_numbers.add(number) }
   self
 }
 
@@ -68,9 +66,9 @@ pub fn Filter.describe(self, games: Int) -> Text {
     names.push("{(games - @left_out.size).with_commas()} of {games.with_noun("game", "games")}")
   }
 
-  if not @periods.is_empty() {
-    numbers = @periods.keys().sorted().map(number => "{number}").join(", ")
-    names.push(if @periods.size == 1 { "period {numbers}" } else { "periods {numbers}" })
+  if not @period_numbers.is_empty() {
+    numbers = @period_numbers.keys().sorted().map(number => "{number}").join(", ")
+    names.push(if @period_numbers.size == 1 { "period {numbers}" } else { "periods {numbers}" })
   }
 
   if @window is not :whole { names.push("last {sheet.clock_text(@window.start)}") }

@@ -9,14 +9,14 @@ import ./fixtures
 import ./reader
 import ./replay { Part, Wish }
 import ./season { Stint, Tally }
-import ./sheet { Sheet, Side }
+import ./sheet { GameIndex, Sheet, Side }
 import ./simulated { plus }
 import ./desk { copy_samples, correct, down, escape, numbers, screen_after, suns_after, up }
 import ./fixtures
 import ./reader
 import ./replay { Part, Wish }
 import ./season { Stint, Tally }
-import ./sheet { Sheet, Side }
+import ./sheet { GameIndex, Sheet, Side }
 import ./simulated { plus }
 
 with Fs, Disk, FileInfo = FakeDisk.new()
@@ -253,28 +253,24 @@ test "at 80 by 24, the list of games has every key" {
 }
 
 // A kept part, with its game and the lineup that the whole period gives it.
-type Placed { game: Size, part: Part, lineup: Lineup }
+type Placed { game_index: GameIndex, part: Part, lineup: Lineup }
 
-fn modeled(game: Sheet, position: Size, us: Side, wish: Wish) -> List<Placed> {
+fn modeled(game: Sheet, game_index: GameIndex, us: Side, wish: Wish) -> List<Placed> {
   replay.kept_parts(game, us, wish).map(part => {
-    plays = game.periods[part.period].plays
+    plays = game.periods[part.period_index].plays
     starts =
       [0] + List.filled_by(plays.size, at => at + 1).filter(at => plays[at - 1].changes_lineup(us))
-    Placed {
-      game: position,
-      part,
-      lineup: court.reconstruct(plays, us)[starts[part.substitutions]],
-    }
+    Placed { game_index, part, lineup: court.reconstruct(plays, us)[starts[part.substitutions]] }
   })
 }
 
 fn listed(app: App, us: Side) -> List<Placed> {
   :stretches(listing) = app.screen.page else panic("the stretches aren't open")
   listing.positions.map(at => {
-    Stint { game, period, stretch, tally } = listing.source.stints[at]
-    before = app.sheets[game].periods[period].plays[..stretch.first]
+    Stint { game_index, period_index, stretch, tally } = listing.source.stints[at]
+    before = app.sheets[game_index].periods[period_index].plays[..stretch.first]
     part = Part {
-      period,
+      period_index,
       substitutions: before.count(play => play.changes_lineup(us)),
       start: stretch.start,
       end: stretch.end,
@@ -282,7 +278,7 @@ fn listed(app: App, us: Side) -> List<Placed> {
       lines: stretch.credits.map(credit => credit.play.line),
     }
 
-    Placed { game, part, lineup: stretch.lineup }
+    Placed { game_index, part, lineup: stretch.lineup }
   })
 }
 
@@ -302,10 +298,10 @@ test "under any filters, every page has just the play that a slow replay keeps" 
   var rng = random.new(seed)
   sheets = List.filled_by(3, at => replay.draw_sheet(edit rng, at + 1))
   us = Side.all[rng.below(2)]
-  periods = List.filled_by(4, at => at + 1).filter(_ => rng.below(4) == 0)
+  period_numbers = List.filled_by(4, at => at + 1).filter(_ => rng.below(4) == 0)
   (clock, score) = (rng.below(3), rng.below(4))
   wish = Wish {
-    periods,
+    period_numbers,
     last: [none, some(300), some(120)][clock],
     within: [none, some(15), some(10), some(5)][score],
   }
@@ -313,7 +309,8 @@ test "under any filters, every page has just the play that a slow replay keeps" 
   is_kept = List.filled_by(3, _ => rng.below(4) > 0)
 
   desk.write_sheets(sheets)
-  filters = periods.map(number => "{number}").join("") + "t".repeat(clock) + "m".repeat(score)
+  filters =
+    period_numbers.map(number => "{number}").join("") + "t".repeat(clock) + "m".repeat(score)
   var coach = desk.start("{down.repeat(Int(us))}\ro{filters}g")
   var kept = List<Placed>(), whole = Tally {}
   for at, game in sheets.map(text => reader.read(text)) {

@@ -20,16 +20,16 @@ const columns = [
 pub fn show(edit app: App, edit keys: Shortcuts, rows: [GameRow]) {
   ui.separator()
   app.screen.row = cells.list("games", columns, rows.size, app.screen.row, at => {
-    game_cells(rows[at], app.sheets[rows[at].position], app.filter)
+    game_cells(rows[at], app.sheets[rows[at].game_index], app.filter)
   })
 
   selected = rows.get(app.screen.row) else return
   ui.separator()
   ui.text(opponent(selected, app.sheets.value).name)  // The list may have cut it short.
 
-  if keys.is_pressed(:enter, "stretches") { app.open_game(selected.position) }
+  if keys.is_pressed(:enter, "stretches") { app.open_game(selected.game_index) }
   if keys.is_pressed(:char(' '), "leave out or keep") {
-    app.set_filter(app.filter.toggling_game(selected.position))
+    app.set_filter(app.filter.toggling_game(selected.game_index))
   }
 
   if keys.is_pressed(:char('v'), "just this opponent") {
@@ -45,16 +45,16 @@ pub fn show(edit app: App, edit keys: Shortcuts, rows: [GameRow]) {
 }
 
 fn opponent(row: GameRow, sheets: [Sheet]) -> read Team {
-  sheets[row.position].team(row.side.other())
+  sheets[row.game_index].team(row.side.other())
 }
 
 fn leave_out_just(edit app: App, rows: [GameRow]) {
-  app.set_filter(Filter { ..app.filter, left_out: Set.of(rows.map(row => row.position)) })
+  app.set_filter(Filter { ..app.filter, left_out: Set.of(rows.map(row => row.game_index)) })
 }
 
 fn game_cells(row: GameRow, game: Sheet, filter: Filter) -> List<Run> {
   [
-    if filter.keeps_game(row.position) {
+    if filter.keeps_game(row.game_index) {
       plain("kept")
     } else {
       Run { text: "left out", style: cells.caution }

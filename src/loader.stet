@@ -145,7 +145,7 @@ fn describe(problem: Problem) -> Text {
 spec fn are_usable(sheets: [Sheet]) -> Bool {
   every at, game in sheets {
     game.is_well_formed()
-      and every position, other in sheets { position == at or not double_books(game, other) }
+      and every other_at, other in sheets { other_at == at or not double_books(game, other) }
   }
 }
 

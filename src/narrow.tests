@@ -47,7 +47,7 @@ test "ahead or behind, exactly 5 is within 5" {
 
 test "the score runs on through play that's set aside or filtered out" {
   game = "period 1 10:00, 9:00 A1 three, 8:00 A1 three, period 2 10:00, starters A1 A2 A3 A4 A5, 4:00 B1 two"
-  expect parts(game, Filter { ..within_5, periods: Set.of([2]) }) == ["4:00-0:00 12345 0-0"]
+  expect parts(game, Filter { ..within_5, period_numbers: Set.of([2]) }) == ["4:00-0:00 12345 0-0"]
 }
 
 test "a play that's left out ends a part, even if no second is" {

@@ -199,7 +199,7 @@ fn player_cells(row: PlayerRow, is_best: Bool, has_alias: Bool) -> List<Run> {
 
 fn alias_warning(aliases: Aliases, sheets: [Sheet], filter: Filter) {
   other = aliases.earliest.member
-  debut = "first wore jersey {other.jersey} on {sheets[aliases.earliest.game].date_text()}"
+  debut = "first wore jersey {other.jersey} on {sheets[aliases.earliest.game_index].date_text()}"
   more = if aliases.more > 0 { ", or as {aliases.more} more" } else { "" }
   cells.paragraph(
     "{alias_mark} May be the same player as {other.name}, who {debut}{more}.",

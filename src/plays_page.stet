@@ -19,9 +19,12 @@ const columns = [
 ]
 
 pub fn show(edit app: App, stint: Stint) {
-  game = app.sheets[stint.game]
+  game = app.sheets[stint.game_index]
   opponent = game.team(stint.stretch.side.other()).name
-  ui.text("{game.date_text()} against {opponent}, period {stint.period + 1}", style: cells.strong)
+  ui.text(
+    "{game.date_text()} against {opponent}, period {stint.period_number()}",
+    style: cells.strong,
+  )
   cells.tally_sentence(stretches_page.clock_range(stint), stint.tally)
   stretches_page.who_played(stint, game)
   ui.separator()
@@ -43,7 +46,7 @@ fn play_rows(stint: Stint, game: Sheet, labels: (Text, Text)) -> List<List<Run>>
   side = stint.stretch.side
 
   // The substitution is looked up on the sheet, since a filter may have left it out.
-  later = game.periods[stint.period].plays[stint.stretch.last..]
+  later = game.periods[stint.period_index].plays[stint.stretch.last..]
   last_line = later.first_where(play => play.changes_lineup(side))?.line
   var rows = List<List<Run>>(), scored = 0, conceded = 0
   for credit in stint.stretch.credits {

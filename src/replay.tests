@@ -7,11 +7,11 @@ import ./sheet { Period, Sheet, Side }
 import ./simulated { plus }
 
 // The filters on periods, the clock and the score.
-pub data Wish { periods: List<Int> = [], last: Int? = none, within: Int? = none }
+pub data Wish { period_numbers: List<Int> = [], last: Int? = none, within: Int? = none }
 
 // `substitutions` counts the team's earlier ones in the period, and `lines` are those of its plays.
 pub data Part {
-  period: Int,
+  period_index: Int,
   substitutions: Int,
   start: Int,
   end: Int,
@@ -27,7 +27,7 @@ pub fn kept_parts(game: Sheet, us: Side, wish: Wish) -> List<Part> {
   for at, period in game.periods {
     var is_open = false
     for step in steps_of(period, at, us, edit lead) {
-      is_kept = (wish.periods.is_empty() or wish.periods.has(at + 1))
+      is_kept = (wish.period_numbers.is_empty() or wish.period_numbers.has(at + 1))
         and (wish.last is not some(seconds) or step.part.start <= seconds)
         and (wish.within is not some(points) or step.lead.abs() <= points)
       if is_kept
@@ -50,7 +50,7 @@ pub fn kept_parts(game: Sheet, us: Side, wish: Wish) -> List<Part> {
 
 fn steps_of(period: Period, at: Int, us: Side, edit lead: Int) -> List<Step> {
   var steps = List<Step>()
-  var now = Part { period: at, substitutions: 0, start: period.length, end: period.length }
+  var now = Part { period_index: at, substitutions: 0, start: period.length, end: period.length }
   var fouls = Map<(Side, sheet.FoulKind), Size>()  // The step of each team's latest.
   for play in period.plays {
     run_clock(edit steps, edit now, play.clock, lead)

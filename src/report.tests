@@ -106,14 +106,14 @@ test "with jerseys left out, each stretch is still a true one" (seed: u64, lists
   games = simulated.games(seed, Scorer { lists_starters, unnamed: each(10, 50) })
   stints = season_of(games).stints
   for at, game in games {
-    expect_true(stints.filter(stint => stint.game == at), game.spells)
+    expect_true(stints.filter(stint => stint.game_index == at), game.spells)
   }
 }
 
 test "a missing substitution sets aside its own period, once a line shows it" (seed: u64) {
   games = simulated.games(seed, Scorer { missed: 10 })
   for stint in season_of(games).stints {
-    if games[stint.game].contradicted.has(stint.period) {
+    if games[stint.game_index].contradicted.has(stint.period_index) {
       expect stint.stretch.lineup is :conflict(_)
     } else {
       expect stint.stretch.lineup is :five(_)
@@ -131,8 +131,10 @@ test "the worst sheets still add up, and spoil no other period" (seed: u64, list
 
   for at, game in games {
     expect_true(
-      whole.stints.filter(stint => stint.game == at and not game.incomplete.has(stint.period)),
-      game.spells.filter(spell => not game.incomplete.has(spell.period)),
+      whole.stints.filter(
+        stint => stint.game_index == at and not game.incomplete.has(stint.period_index)
+      ),
+      game.spells.filter(spell => not game.incomplete.has(spell.period_index)),
     )
   }
 }
@@ -143,7 +145,7 @@ fn expect_true(stints: [Stint], spells: [Spell]) {
   expect stints.size == played.size
   for at, spell in played {
     stint = stints[at]
-    expect stint.period == spell.period and stint.stretch.start == spell.start
+    expect stint.period_index == spell.period_index and stint.stretch.start == spell.start
     expect stint.tally == spell.tally
     expect match stint.stretch.lineup {
       :five(known) => Set.of(spell.court.map(fixtures.player)) == known

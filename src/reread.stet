@@ -5,7 +5,7 @@ import ./choice { Choice }
 import ./filter { Filter }
 import ./league
 import ./loader { Loaded, Problems }
-import ./sheet { Member, Player, Sheet }
+import ./sheet { GameIndex, Member, Player, Sheet }
 
 // Takes in all the sheets that `load` reads, or none if it fails.
 pub fn read_again(edit app: App, load: fn() -> Loaded fails Problems) {
@@ -68,9 +68,10 @@ fn reopen_stretches(edit app: App, listing: Listing, before: App) -> Bool {
   claim if (old app).has_fresh_pages() { app.has_fresh_pages() }
   claim app.is_set_like(old app)
 
-  if listing.game is some(was) {
-    game = app.sheets.find_where(each => before.sheets[was].is_same_game(each)) else return false
-    app.open_game(game)
+  if listing.game_index is some(was) {
+    game_index =
+      app.sheets.find_where(game => before.sheets[was].is_same_game(game)) else return false
+    app.open_game(game_index)
     return true
   }
 
@@ -93,7 +94,7 @@ fn carried_row(screen: Screen, before: App, app: App) -> Size {
       (was, member) => was.player == member.player,
     )
     (:games(listed), :games(rows)) => follow(screen.row, listed, rows, (was, row) => {
-      before.sheets[was.position].is_same_game(app.sheets[row.position])
+      before.sheets[was.game_index].is_same_game(app.sheets[row.game_index])
     })
     (_, :fives(lineups)) => nearest_row(screen.row, lineups.size)
     (_, :stretches(listing)) => nearest_row(screen.row, listing.positions.size)
@@ -115,11 +116,11 @@ fn nearest_row(row: Size, count: Size) -> Size {
   if count == 0 { 0 } else { min(row, count - 1) }
 }
 
-// A game's position changes when an earlier one is added or taken out.
+// A game's index changes when an earlier one is added or taken out.
 fn carried_filter(filter: Filter, before: [Sheet], sheets: [Sheet]) -> Filter {
   claim keeps_filter(result, sheets, filter, before)
 
-  var left_out = Set<Size>()
+  var left_out = Set<GameIndex>()
   for at, game in sheets {
     if filter.left_out.any(was => before[was].is_same_game(game)) { left_out.add(at) }
   }
@@ -138,13 +139,13 @@ fn carried_choice(choice: Choice, players: [Member]) -> Choice {
 
 // Whether just the same games are left out, and the other three filters are as they were.
 spec fn keeps_filter(now: Filter, sheets: [Sheet], was: Filter, before: [Sheet]) -> Bool {
-  now.periods == was.periods
+  now.period_numbers == was.period_numbers
     and now.window == was.window
     and now.gap == was.gap
     and (every at in now.left_out { at < sheets.size })
     and every at, game in sheets {
-      now.left_out.has(at) == any position, earlier in before {
-        was.left_out.has(position) and earlier.is_same_game(game)
+      now.left_out.has(at) == any earlier_at, earlier in before {
+        was.left_out.has(earlier_at) and earlier.is_same_game(game)
       }
     }
 }

@@ -1,5 +1,5 @@
 // One team's season: its players, and every stretch of every game that it played.
-import ./sheet { Member, Period, Player, Sheet, Side, TeamId }
+import ./sheet { GameIndex, Member, Period, Player, Sheet, Side, TeamId }
 import ./stretch { Stretch }
 
 pub data Tally { seconds: Int = 0, scored: Int = 0, conceded: Int = 0 }
@@ -24,8 +24,11 @@ pub fn Tally.rate(self) -> Int? {
   @margin().mul_div(40 * 60 * 10, @seconds, :half_even)
 }
 
-// A stretch, with its numbers and its place in the season. `game` is a position among the sheets.
-pub data Stint { game: Size, period: Size, stretch: Stretch, tally: Tally }
+// A stretch, with its numbers and its place in the season. `period_index` counts from 0.
+pub data Stint { game_index: GameIndex, period_index: Size, stretch: Stretch, tally: Tally }
+
+// The number that the sheet gives its period.
+pub fn Stint.period_number(self) -> Int { @period_index + 1 }
 
 pub fn tally_of(played: Stretch) -> Tally {
   Tally {
@@ -55,46 +58,52 @@ pub fn Season.new(sheets: [Sheet], team: TeamId) -> Season {
   claim if every game in sheets { game.is_well_formed() } { result.lists_everyone() }
 
   var stints = List<Stint>()
-  for position, game in sheets {
-    invariant covers(stints, sheets[..position], team)
+  for game_index, game in sheets {
+    invariant covers(stints, sheets[..game_index], team)
     invariant every stint in stints { comes_from(stint, sheets, team) }
-    invariant is_in_game_order(stints) and every stint in stints { stint.game < position }
+    invariant is_in_game_order(stints) and every stint in stints { stint.game_index < game_index }
 
-    if game.side_of(team) is some(side) { stints.append(stints_in(game, position, side)) }
+    if game.side_of(team) is some(side) { stints.append(stints_in(game, game_index, side)) }
   }
 
   Season { players: players_of(sheets, team), stints }
 }
 
-pub fn Season.stints_of_game(self, game: Size) -> [Stint] {
+pub fn Season.stints_of_game(self, game_index: GameIndex) -> [Stint] {
   claim if is_in_game_order(@stints) {
-    identical(result, @stints.filter(stint => stint.game == game))
+    identical(result, @stints.filter(stint => stint.game_index == game_index))
   }
 
-  first = @stints.partition_point(stint => stint.game < game)
-  end = @stints.partition_point(stint => stint.game <= game)
+  first = @stints.partition_point(stint => stint.game_index < game_index)
+  end = @stints.partition_point(stint => stint.game_index <= game_index)
   @stints[first..end]
 }
 
-fn stints_in(game: Sheet, position: Size, side: Side) -> List<Stint> {
+fn stints_in(game: Sheet, game_index: GameIndex, side: Side) -> List<Stint> {
   claim result.sum(stint => stint.tally.scored) == points_in(game, side)
   claim result.sum(stint => stint.tally.conceded) == points_in(game, side.other())
   claim result.sum(stint => stint.tally.seconds) == game.periods.sum(period => period.length)
-  claim every stint in result { stint.game == position and is_cut_from(stint, game, side) }
+  claim every stint in result {
+    stint.game_index == game_index and is_cut_from(stint, game, side)
+  }
 
   var stints = List<Stint>()
-  for at, period in game.periods { stints.append(stints_of(period, side, position, at)) }
+  for period_index, period in game.periods {
+    stints.append(stints_of(period, side, game_index, period_index))
+  }
 
   stints
 }
 
-fn stints_of(period: Period, side: Side, game: Size, at: Size) -> List<Stint> {
+fn stints_of(period: Period, side: Side, game_index: GameIndex, period_index: Size) -> List<Stint> {
   claim result.sum(stint => stint.tally.scored) == period.plays.sum(play => play.points_for(side))
   claim result.sum(stint => stint.tally.conceded)
     == period.plays.sum(play => play.points_for(side.other()))
   claim result.sum(stint => stint.tally.seconds) == period.length
   claim every stint in result {
-    stint.game == game and stint.period == at and is_stretch_of(stint, period, side)
+    stint.game_index == game_index
+      and stint.period_index == period_index
+      and is_stretch_of(stint, period, side)
   }
 
   stretches = stretch.cut(period, side)
@@ -103,7 +112,7 @@ fn stints_of(period: Period, side: Side, game: Size, at: Size) -> List<Stint> {
     cases side
   }
 
-  stretches.map(each => Stint { game, period: at, stretch: each, tally: tally_of(each) })
+  stretches.map(each => Stint { game_index, period_index, stretch: each, tally: tally_of(each) })
 }
 
 // Each player has the name and the jersey from the last sheet that lists him.
@@ -141,7 +150,7 @@ pub spec fn Season.lists_everyone(self) -> Bool {
 
 pub spec fn is_in_game_order(stints: [Stint]) -> Bool {
   every later in 0..stints.size {
-    every earlier in 0..later { stints[earlier].game <= stints[later].game }
+    every earlier in 0..later { stints[earlier].game_index <= stints[later].game_index }
   }
 }
 
@@ -151,13 +160,14 @@ spec fn roster_in(game: Sheet, team: TeamId) -> [Member] {
 
 // Whether a stint is one of this team's stretches, in the game and the period that it names.
 pub spec fn comes_from(stint: Stint, sheets: [Sheet], team: TeamId) -> Bool {
-  stint.game < sheets.size
-    and sheets[stint.game].side_of(team) is some(side)
-    and is_cut_from(stint, sheets[stint.game], side)
+  stint.game_index < sheets.size
+    and sheets[stint.game_index].side_of(team) is some(side)
+    and is_cut_from(stint, sheets[stint.game_index], side)
 }
 
 spec fn is_cut_from(stint: Stint, game: Sheet, side: Side) -> Bool {
-  stint.period < game.periods.size and is_stretch_of(stint, game.periods[stint.period], side)
+  stint.period_index < game.periods.size
+    and is_stretch_of(stint, game.periods[stint.period_index], side)
 }
 
 spec fn is_stretch_of(stint: Stint, period: Period, side: Side) -> Bool {

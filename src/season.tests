@@ -14,7 +14,8 @@ test "a season has the team's own games, on whichever side of the sheet it was" 
   ]
   suns = Season.new(sheets, TeamId.named("Suns"))
   expect total(suns.stints) == Tally { seconds: 23 * 60, scored: 5, conceded: 3 }
-  expect suns.stints.map(stint => (stint.game, stint.period)) == [(0, 0), (0, 0), (0, 1), (2, 0)]
+  expect suns.stints.map(stint => (stint.game_index, stint.period_index))
+    == [(0, 0), (0, 0), (0, 1), (2, 0)]
 }
 
 test "a player who changes jerseys is still one player" {

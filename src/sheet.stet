@@ -104,6 +104,9 @@ pub spec fn Period.counts_down(self) -> Bool {
 // `number` tells apart the games that a team plays on one day.
 pub data Sheet { date: Date, number: Int, a: Team, b: Team, periods: List<Period> }
 
+// A game's place among the loaded sheets, which are in order of date. It counts from 0.
+pub type GameIndex = Size
+
 pub fn Sheet.date_text(self) -> Text {
   if @number == 1 { "{@date}" } else { "{@date} game {@number}" }
 }

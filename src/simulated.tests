@@ -25,7 +25,7 @@ pub type Event =
 pub data Scorer { lists_starters: Bool = true, unnamed: Int = 0, missed: Int = 0 }
 
 // What really happened between two of our substitutions.
-pub data Spell { period: Int, start: Int, court: List<Int>, tally: Tally = Tally {} }
+pub data Spell { period_index: Int, start: Int, court: List<Int>, tally: Tally = Tally {} }
 
 // Our players are named "#1" to "#8", and wear different jerseys each day.
 pub type Game {
@@ -34,7 +34,7 @@ pub type Game {
   scorer: Scorer,
   rng: random.Rng,
   text: Text = "",
-  period: Int = -1,
+  period_index: Int = -1,
   clock: Int = 0,
   court: List<Int> = [1, 2, 3, 4, 5],
   bench: List<Int> = [6, 7, 8],
@@ -152,18 +152,18 @@ fn Game.play(edit self, event: Event) {
 }
 
 fn Game.start_period(edit self) {
-  @period += 1
+  @period_index += 1
   @clock = 600
   @on_paper = @court
   @start_spell()
-  @text.add("period {@period + 1} 10:00\n")
+  @text.add("period {@period_index + 1} 10:00\n")
   if @scorer.lists_starters {
     @text.add("starters {@court.map(player => @jersey(player)).join(" ")}\n")
   }
 }
 
 fn Game.start_spell(edit self) {
-  @spells.push(Spell { period: @period, start: @clock, court: @court.sorted() })
+  @spells.push(Spell { period_index: @period_index, start: @clock, court: @court.sorted() })
 }
 
 fn Game.count(edit self, tally: Tally) {
@@ -185,14 +185,14 @@ fn Game.substitute(edit self, slot: Slot, seat: Seat) {
   swap(edit @court[slot], edit @bench[seat])
   @start_spell()
   if @rng.below(100) < @scorer.missed {
-    @incomplete.add(@period)
+    @incomplete.add(@period_index)
     return
   }
 
   joins = @tag(came)
   leaves = @tag(went)
   @write("{joins} for {leaves}")
-  if @on_paper.has(came) or not @on_paper.has(went) { @contradicted.add(@period) }
+  if @on_paper.has(came) or not @on_paper.has(went) { @contradicted.add(@period_index) }
   @on_paper = @on_paper.map(player => if player == went { came } else { player })
 }
 
@@ -211,7 +211,7 @@ fn Game.write_final(edit self) {
 fn Game.write_ours(edit self, slot: Slot, action: Str) {
   actor = @tag(@court[slot])
   @write("{actor} {action}")
-  if not @on_paper.has(@court[slot]) { @contradicted.add(@period) }
+  if not @on_paper.has(@court[slot]) { @contradicted.add(@period_index) }
 }
 
 fn Game.write_theirs(edit self, play: Str) { @write("{@us.other().letter}{play}") }

@@ -24,12 +24,12 @@ pub fn show(edit app: App, edit keys: Shortcuts, listing: Listing) {
   ui.separator()
   app.screen.row = cells.list("stretches", columns, count, app.screen.row, at => {
     stint = stints[listing.positions[at]]
-    stint_cells(stint, app.sheets[stint.game])
+    stint_cells(stint, app.sheets[stint.game_index])
   })
 
   position = listing.positions.get(app.screen.row) else return
   selected = stints[position]
-  cells.details(() => who_played(selected, app.sheets[selected.game]))
+  cells.details(() => who_played(selected, app.sheets[selected.game_index]))
   if keys.is_pressed(:enter, "plays") { app.open(:plays(selected)) }
 }
 
@@ -44,7 +44,7 @@ fn stint_cells(stint: Stint, game: Sheet) -> List<Run> {
   [
     plain(game.date_text()),
     plain(game.team(stretch.side.other()).name),
-    plain("{stint.period + 1}"),
+    plain("{stint.period_number()}"),
     plain(clock_range(stint)),
     cells.score(stint.tally),
     cells.margin(stint.tally),

@@ -52,8 +52,8 @@ pub fn show(edit app: App, load: fn() -> Loaded fails Problems) {
         describe(listing.choice, app.season.value)
       }
 
-      game = listing.game.map(at => " · only {app.sheets[at].date_text()}") else ""
-      heading(subject + game, app)
+      only = listing.game_index.map(at => " · only {app.sheets[at].date_text()}") else ""
+      heading(subject + only, app)
       stretches_page.show(edit app, edit keys, listing)
     }
     :plays(stint) => {
