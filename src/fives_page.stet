@@ -3,6 +3,7 @@ import extra/term_ui as ui
 import ./app { App }
 import ./cells { number_column }
 import ./fives { FiveRow }
+import ./header
 import ./shortcuts { Shortcuts }
 
 const columns = [
@@ -15,6 +16,7 @@ const columns = [
 ]
 
 pub fn show(edit app: App, edit keys: Shortcuts, lineups: [FiveRow]) {
+  header.show("Lineups", app)
   cells.tally_sentence(lineups.size.with_noun("lineup", "lineups"), app.report.matching)
   ui.separator()
   app.screen.row = cells.list("fives", columns, lineups.size, app.screen.row, at => {

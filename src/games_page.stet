@@ -5,6 +5,7 @@ import ./app { App }
 import ./cells { number_column, plain }
 import ./filter { Filter }
 import ./games { GameRow }
+import ./header
 import ./sheet { Sheet, Team }
 import ./shortcuts { Shortcuts }
 
@@ -18,9 +19,10 @@ const columns = [
 ]
 
 pub fn show(edit app: App, edit keys: Shortcuts, rows: [GameRow]) {
+  header.show("Games", app)
   ui.separator()
   app.screen.row = cells.list("games", columns, rows.size, app.screen.row, at => {
-    game_cells(rows[at], app.sheets[rows[at].game_index], app.filter)
+    game_cells(rows[at], app.sheets.value, app.filter)
   })
 
   selected = rows.get(app.screen.row) else return
@@ -45,14 +47,15 @@ pub fn show(edit app: App, edit keys: Shortcuts, rows: [GameRow]) {
 }
 
 fn opponent(row: GameRow, sheets: [Sheet]) -> read Team {
-  sheets[row.game_index].team(row.side.other())
+  sheets[row.game_index].opponent_of(row.side)
 }
 
 fn leave_out_just(edit app: App, rows: [GameRow]) {
   app.set_filter(Filter { ..app.filter, left_out: Set.of(rows.map(row => row.game_index)) })
 }
 
-fn game_cells(row: GameRow, game: Sheet, filter: Filter) -> List<Run> {
+fn game_cells(row: GameRow, sheets: [Sheet], filter: Filter) -> List<Run> {
+  game = sheets[row.game_index]
   [
     if filter.keeps_game(row.game_index) {
       plain("kept")
@@ -60,7 +63,7 @@ fn game_cells(row: GameRow, game: Sheet, filter: Filter) -> List<Run> {
       Run { text: "left out", style: cells.caution }
     },
     plain(game.date_text()),
-    plain(game.team(row.side.other()).name),
+    plain(opponent(row, sheets).name),
     plain("{game.points(row.side)}-{game.points(row.side.other())}"),
     plain("{cells.time(row.matching).text} at {cells.score(row.matching).text}"),
     cells.time(row.set_aside),

@@ -6,6 +6,7 @@ import ./app { App }
 import ./cells { faint, number_column, plain, strong }
 import ./choice { Choice, Pick }
 import ./filter { Filter }
+import ./header
 import ./report { Report, PlayerRow }
 import ./season { Tally }
 import ./sheet { Sheet }
@@ -37,6 +38,7 @@ const name_column = 2
 const name_width = 16
 
 pub fn show(edit app: App, edit keys: Shortcuts) {
+  header.show(app.team.games.with_noun("game", "games"), app)
   rows = app.report.rows
   best = teammate.best(rows)
   summary(app.report, app.filter)

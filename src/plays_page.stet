@@ -3,9 +3,10 @@ import extra/term_ui as ui
 import extra/tui { Run, Style }
 import ./app { App }
 import ./cells { number_column, plain, text_column }
+import ./header
 import ./season { Stint }
 import ./sheet { Play, Player, Sheet, Side, Team }
-import ./stretches_page
+import ./stint_text
 
 const team_width = 16
 const other_columns_width = 19  // With less than this, they take room from the team's.
@@ -19,14 +20,15 @@ const columns = [
 ]
 
 pub fn show(edit app: App, stint: Stint) {
+  header.team_title("Plays", app)
   game = app.sheets[stint.game_index]
-  opponent = game.team(stint.stretch.side.other()).name
+  opponent = game.opponent_of(stint.stretch.side).name
   ui.text(
     "{game.date_text()} against {opponent}, period {stint.period_number()}",
     style: cells.strong,
   )
-  cells.tally_sentence(stretches_page.clock_range(stint), stint.tally)
-  stretches_page.who_played(stint, game)
+  cells.tally_sentence(stint_text.clock_range(stint), stint.tally)
+  stint_text.who_played(stint, game)
   ui.separator()
   ui.with_size((width, _) => {
     room = min(team_width, width - other_columns_width)
@@ -37,7 +39,7 @@ pub fn show(edit app: App, stint: Stint) {
 
 // What to call our team and theirs. Two names that are cut short may look the same.
 fn team_labels(game: Sheet, side: Side, room: Int) -> (Text, Text) {
-  (ours, theirs) = (game.team(side).name, game.team(side.other()).name)
+  (ours, theirs) = (game.team(side).name, game.opponent_of(side).name)
   if max(tui.display_width(ours), tui.display_width(theirs)) > room { return ("Us", "Them") }
   (ours, theirs)
 }

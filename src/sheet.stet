@@ -117,6 +117,8 @@ pub fn Sheet.team(self, side: Side) -> edit Team {
   if side is :a { @a } else { @b }
 }
 
+pub fn Sheet.opponent_of(self, side: Side) -> read Team { @team(side.other()) }
+
 pub fn Sheet.side_of(self, team: TeamId) -> Side? {
   if @a.id == team { :a } else if @b.id == team { :b } else { none }
 }

@@ -3,9 +3,11 @@ import extra/term_ui as ui
 import extra/tui { Run }
 import ./app { App, Listing }
 import ./cells { number_column, plain, text_column }
+import ./header
 import ./season { Stint }
-import ./sheet { Member, Player, Sheet }
+import ./sheet { Sheet }
 import ./shortcuts { Shortcuts }
+import ./stint_text { clock_range, jerseys, who_played }
 
 const columns = [
   text_column("Date"),
@@ -18,6 +20,8 @@ const columns = [
 ]
 
 pub fn show(edit app: App, edit keys: Shortcuts, listing: Listing) {
+  header.team_title("Stretches", app)
+  header.heading(subject_of(listing, app), app)
   stints = listing.source.stints
   count = listing.positions.size
   cells.tally_sentence(count.with_noun("stretch", "stretches"), listing.tally)
@@ -33,6 +37,17 @@ pub fn show(edit app: App, edit keys: Shortcuts, listing: Listing) {
   if keys.is_pressed(:enter, "plays") { app.open(:plays(selected)) }
 }
 
+fn subject_of(listing: Listing, app: App) -> Text {
+  subject = if listing.group is :set_aside {
+    "Set aside, without five identifiable players"
+  } else {
+    header.describe(listing.choice, app.season.value)
+  }
+
+  game_index = listing.game_index else return subject
+  "{subject} · only {app.sheets[game_index].date_text()}"
+}
+
 fn stint_cells(stint: Stint, game: Sheet) -> List<Run> {
   stretch = stint.stretch
   lineup = match stretch.lineup {
@@ -43,50 +58,11 @@ fn stint_cells(stint: Stint, game: Sheet) -> List<Run> {
 
   [
     plain(game.date_text()),
-    plain(game.team(stretch.side.other()).name),
+    plain(game.opponent_of(stretch.side).name),
     plain("{stint.period_number()}"),
     plain(clock_range(stint)),
     cells.score(stint.tally),
     cells.margin(stint.tally),
     lineup,
   ]
-}
-
-pub fn clock_range(stint: Stint) -> Text {
-  "{sheet.clock_text(stint.stretch.start)} to {sheet.clock_text(stint.stretch.end).pad_start(4)}"
-}
-
-// Names the stretch's five, or says why it's set aside.
-pub fn who_played(stint: Stint, game: Sheet) {
-  match stint.stretch.lineup {
-    :five(players) => ui.text(names(stint, game, players))
-    :partial(players) => {
-      known = if players.is_empty() { "." } else { ": " + names(stint, game, players) }
-      ui.text(
-        "Set aside, as the sheet shows {players.size} of the five{known}",
-        style: cells.caution,
-      )
-    }
-    :conflict(line) => ui.text(
-      "Set aside, as no five players fit both line {line} of the sheet and the lines above it in this period. A substitution may be missing.",
-      style: cells.caution,
-    )
-  }
-}
-
-// The players as this game's sheet lists them, with the jerseys that they wore that day.
-fn members(stint: Stint, game: Sheet, players: Set<Player>) -> List<Member> {
-  sheet.in_jersey_order(
-    game.team(stint.stretch.side).roster.filter(member => players.has(member.player))
-  )
-}
-
-fn names(stint: Stint, game: Sheet, players: Set<Player>) -> Text {
-  members(stint, game, players).map(member => member.name).join(", ")
-}
-
-fn jerseys(stint: Stint, game: Sheet, players: Set<Player>) -> Text {
-  var shown = members(stint, game, players).map(member => member.jersey)
-  shown.grow_to(5, "?")
-  shown.map(jersey => jersey.pad_start(2)).join(" ")
 }
