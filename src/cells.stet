@@ -48,23 +48,33 @@ pub fn paragraph(text: Str, style: Style, filter: Filter) {
   )
 }
 
-pub fn text_column(title: Str) -> ui.TableColumn { ui.TableColumn { title, width: :fit } }
+// A `ui.TableColumn` that owns its title.
+pub data Column { title: Text, width: ui.Length, align: ui.Align = :left }
 
-pub fn wide_column(title: Str) -> ui.TableColumn { ui.TableColumn { title } }
+pub fn text_column(title: Str) -> Column { Column { title, width: :fit } }
 
-pub fn number_column(title: Str) -> ui.TableColumn {
-  ui.TableColumn { title, width: :fit, align: :right }
+pub fn wide_column(title: Str) -> Column { Column { title, width: :fill } }
+
+// `extra_gap` sets a column further apart from the one before it. A table has no such setting, so
+// the gap goes in the title, where a wide number can use it without moving the other columns.
+pub fn number_column(title: Str, extra_gap: Size = 0) -> Column {
+  Column { title: " ".repeat(extra_gap) + title, width: :fit, align: :right }
 }
+
+// A table follows each column with a gap, or the last with its scrollbar.
+pub const column_gap = 1
 
 // Draws a table whose selection the arrow keys move, and returns the selected row.
 pub fn list(
   name: Str,
-  columns: [ui.TableColumn],
+  columns: [Column],
   count: Size,
   selected: Size,
   cells_of: fn(Size) -> List<Run>,
 ) -> Size {
-  ui.table_list(name, columns, count, selected, (row, column) => {
+  headings =
+    columns.map(each => ui.TableColumn { title: each.title, width: each.width, align: each.align })
+  ui.table_list(name, headings, count, selected, (row, column) => {
     cell = cells_of(row)[column]
     ui.label(cell.text, style: cell.style, align: columns[column].align)
   })

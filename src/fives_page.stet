@@ -9,10 +9,10 @@ import ./shortcuts { Shortcuts }
 const columns = [
   cells.text_column("On the court"),
   cells.wide_column(""),
-  number_column("  Time"),
-  number_column("  Score"),
-  number_column(" +/-"),
-  number_column(" Per 40"),
+  number_column("Time", extra_gap: 2),
+  number_column("Score", extra_gap: 2),
+  number_column("+/-", extra_gap: 1),
+  number_column("Per 40", extra_gap: 1),
 ]
 
 pub fn show(edit app: App, edit keys: Shortcuts, lineups: [FiveRow]) {
@@ -22,6 +22,8 @@ pub fn show(edit app: App, edit keys: Shortcuts, lineups: [FiveRow]) {
   app.screen.row = cells.list("fives", columns, lineups.size, app.screen.row, at => {
     jerseys = lineups[at].members.map(member => member.jersey.pad_start(2)).join(" ")
     first_names = lineups[at].members.map(member => member.name.cut(' ').0).join(", ")
+
+    // The jerseys are one space apart, so the names need a second to stand apart from them.
     [cells.plain(jerseys), cells.plain(" " + first_names)] + cells.numbers(lineups[at].tally)
   })
 

@@ -9,13 +9,15 @@ import ./header
 import ./sheet { Sheet, Team }
 import ./shortcuts { Shortcuts }
 
+const left_out_mark = "left out"
+
 const columns = [
-  ui.TableColumn { title: "", width: :fixed(8) },
+  cells.Column { title: "", width: :fixed(left_out_mark.size) },
   cells.text_column("Date"),
   cells.wide_column("Opponent"),
   number_column("Final"),
-  number_column("    Combination"),
-  number_column(" Set aside"),
+  number_column("Combination", extra_gap: 4),
+  number_column("Set aside", extra_gap: 1),
 ]
 
 pub fn show(edit app: App, edit keys: Shortcuts, rows: [GameRow]) {
@@ -60,7 +62,7 @@ fn game_cells(row: GameRow, sheets: [Sheet], filter: Filter) -> List<Run> {
     if filter.keeps_game(row.game_index) {
       plain("kept")
     } else {
-      Run { text: "left out", style: cells.caution }
+      Run { text: left_out_mark, style: cells.caution }
     },
     plain(game.date_text()),
     plain(opponent(row, sheets).name),

@@ -18,23 +18,23 @@ const highlight = Style { color: :cyan, bold: true }
 // This goes before the name of a player who may be another, where a long name can't push it out.
 const alias_mark = "*"
 
-const columns = [
-  ui.TableColumn { title: "", width: :fixed(4) },
-  number_column("#"),
-  cells.wide_column("Player"),
-  number_column("Time on"),
-  number_column("Score"),
-  number_column("+/-"),
-  number_column("Per 40"),
-  number_column(" Time off"),
-  number_column("Score"),
-  number_column("+/-"),
-  number_column("Per 40"),
-]
+// The columns of the list of players, in order.
+table Field  | column: cells.Column {
+  mark       | cells.Column { title: "", width: :fixed(4) }
+  jersey     | number_column("#")
+  player     | cells.wide_column("Player")
+  time_on    | number_column("Time on")
+  score_on   | number_column("Score")
+  margin_on  | number_column("+/-")
+  rate_on    | number_column("Per 40")
+  time_off   | number_column("Time off", extra_gap: 1)
+  score_off  | number_column("Score")
+  margin_off | number_column("+/-")
+  rate_off   | number_column("Per 40")
+}
 
-// On a narrow screen these columns are left out, in this order, until there's room for the names.
-const spare_columns = [9, 5, 10, 6]
-const name_column = 2
+// On a narrow screen these are left out, in this order, until there's room for the names.
+const spare_fields: List<Field> = [:margin_off, :margin_on, :rate_off, :rate_on]
 const name_width = 16
 
 pub fn show(edit app: App, edit keys: Shortcuts) {
@@ -45,7 +45,8 @@ pub fn show(edit app: App, edit keys: Shortcuts) {
   suggestion(app.report, best)
   if not app.filter.is_on() { ui.separator() }  // A filter's rows leave the players short of room.
   player_table(edit app, List.filled_by(rows.size, at => {
-    player_cells(rows[at], best == at, app.aliases.value.has(rows[at].member.player))
+    has_alias = app.aliases.value.has(rows[at].member.player)
+    Field.all.map(field => cell(field, rows[at], best == at, has_alias))
   }))
 
   if rows.get(app.screen.row) is some(row) {
@@ -143,60 +144,63 @@ fn why_nobody_is_suggested(report: Report) -> Str {
   "That's a full five, so there's nobody to add."
 }
 
+// Each row has a cell for every Field.
 fn player_table(edit app: App, rows: [List<Run>]) {
   ui.with_size((width, _) => {
-    shown = columns_within(width, rows)
+    shown = fields_within(width, rows)
     app.screen.row = cells.list(
       "players",
-      shown.map(column => sized(column, rows)),
+      shown.map(field => sized_column(field, rows)),
       rows.size,
       app.screen.row,
-      at => shown.map(column => rows[at][column]),
+      at => shown.map(field => rows[at][Int(field)]),
     )
   })
 }
 
-fn columns_within(width: Size, rows: [List<Run>]) -> List<Int> {
-  var shown = List.filled_by(columns.size, column => column)
-  for spare in spare_columns {
-    // Each column is followed by a gap, or by the scrollbar.
-    if shown.sum(column => width_of(column, rows) + 1) <= width { break }
-    shown.retain(column => column != spare)
+fn fields_within(width: Size, rows: [List<Run>]) -> List<Field> {
+  var shown: List<Field> = copy Field.all[..]
+  for spare in spare_fields {
+    if shown.sum(field => width_of(field, rows) + cells.column_gap) <= width { break }
+    shown.retain(field => field != spare)
   }
 
   shown
 }
 
 // A column that's left to fit its cells would keep the width of whichever one had its place before.
-fn sized(column: Size, rows: [List<Run>]) -> ui.TableColumn {
-  if column == name_column { return columns[column] }
-  ui.TableColumn { ..columns[column], width: :fixed(width_of(column, rows)) }
+fn sized_column(field: Field, rows: [List<Run>]) -> cells.Column {
+  if field is :player { return field.column }
+  cells.Column { ..field.column, width: :fixed(width_of(field, rows)) }
 }
 
-fn width_of(column: Size, rows: [List<Run>]) -> Int {
-  if column == name_column { return name_width }
-  if columns[column].width is :fixed(width) { return width }
-  var widest = columns[column].title.size
-  for row in rows { widest = max(widest, row[column].text.char_count()) }
+fn width_of(field: Field, rows: [List<Run>]) -> Int {
+  if field is :player { return name_width }
+  if field.column.width is :fixed(width) { return width }
+  var widest = field.column.title.size
+  for row in rows { widest = max(widest, row[Int(field)].text.char_count()) }
   widest
 }
 
-fn player_cells(row: PlayerRow, is_best: Bool, has_alias: Bool) -> List<Run> {
-  mark = match row.pick {
-    some(:on) => Run { text: "ON", style: Style { color: :green, bold: true } }
-    some(:off) => Run { text: "OFF", style: Style { color: :red, bold: true } }
-    none => Run { text: if is_best { "best" } else { "" }, style: highlight }
+fn cell(field: Field, row: PlayerRow, is_best: Bool, has_alias: Bool) -> Run {
+  match field {
+    :mark => match row.pick {
+      some(:on) => Run { text: "ON", style: Style { color: :green, bold: true } }
+      some(:off) => Run { text: "OFF", style: Style { color: :red, bold: true } }
+      none => Run { text: if is_best { "best" } else { "" }, style: highlight }
+    }
+    :jersey => plain(row.member.jersey)
+    :player if has_alias => Run { text: "{alias_mark} {row.member.name}", style: cells.caution }
+    :player => plain(row.member.name)
+    :time_on => cells.time(row.within.on)
+    :score_on => cells.score(row.within.on)
+    :margin_on => cells.margin(row.within.on)
+    :rate_on => cells.rate(row.within.on)
+    :time_off => cells.time(row.within.off)
+    :score_off => cells.score(row.within.off)
+    :margin_off => cells.margin(row.within.off)
+    :rate_off => cells.rate(row.within.off)
   }
-
-  name = if has_alias {
-    Run { text: "{alias_mark} {row.member.name}", style: cells.caution }
-  } else {
-    plain(row.member.name)
-  }
-
-  [mark, plain(row.member.jersey), name]
-    + cells.numbers(row.within.on)
-    + cells.numbers(row.within.off)
 }
 
 fn alias_warning(aliases: Aliases, sheets: [Sheet], filter: Filter) {

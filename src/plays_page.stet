@@ -9,15 +9,19 @@ import ./sheet { Play, Player, Sheet, Side, Team }
 import ./stint_text
 
 const team_width = 16
-const other_columns_width = 19  // With less than this, they take room from the team's.
 
 const columns = [
   number_column("Line"),
   number_column("Clock"),
-  ui.TableColumn { title: "Team", width: :at_most(team_width) },
+  cells.Column { title: "Team", width: :at_most(team_width) },
   cells.wide_column("Play"),
   text_column("Score"),
 ]
+
+// What the table needs besides the teams' names. The plays give way first, and then those names.
+const other_columns_width = columns.sum(column => {
+  cells.column_gap + if column.width is :fit { column.title.size } else { 0 }
+})
 
 pub fn show(edit app: App, stint: Stint) {
   header.team_title("Plays", app)
