@@ -1,7 +1,6 @@
 // The tables on the screen, and how numbers are written in them.
 import extra/term_ui as ui
 import extra/tui { Run, Style }
-import ./filter { Filter }
 import ./season { Tally }
 import ./sheet
 
@@ -40,12 +39,9 @@ pub fn tally_sentence(subject: Str, tally: Tally) {
   ui.styled_text([plain("{subject}: "), time(tally), plain(" played, " + points), margin(tally)])
 }
 
-// A filter takes up rows, so while one is on, long names mustn't push a list off the screen.
-pub fn paragraph(text: Str, style: Style, filter: Filter) {
-  ui.column(
-    height: if filter.is_on() { :at_most(2) } else { :auto },
-    () => ui.text(text, style: style),
-  )
+// Text that wraps, and is cut off at its end if it needs more than this height.
+pub fn paragraph(text: Str, style: Style, height: ui.Length) {
+  ui.column(height: height, () => ui.text(text, style: style))
 }
 
 // A `ui.TableColumn` that owns its title.

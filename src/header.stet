@@ -5,6 +5,7 @@ import ./app { App }
 import ./cells
 import ./choice { Choice, Pick }
 import ./season { Season }
+import ./spacing { Spacing }
 
 // The most rows that problems with the sheets may take from a page's list.
 const problem_rows = 5
@@ -37,15 +38,12 @@ fn list_problems(problems: [Text]) {
   ui.text("The sheets have {count}, so the numbers are still the old ones.", style: cells.caution)
 
   // As one text, it's cut off at its end. Separate ones would each be cut short.
-  ui.column(
-    height: :at_most(problem_rows),
-    () => ui.text(problems.join("\n"), style: cells.caution),
-  )
+  cells.paragraph(problems.join("\n"), cells.caution, :at_most(problem_rows))
 }
 
 // Says whose numbers are on the page, and which filters are on.
 pub fn heading(subject: Str, app: App) {
-  cells.paragraph(subject, cells.strong, app.filter)
+  cells.paragraph(subject, cells.strong, Spacing.under(app.filter).names_height)
   if app.filter.is_on() {
     ui.text(app.filter.describe(app.team.games), style: Style { color: :magenta })
   }

@@ -11,6 +11,7 @@ import ./report { Report, PlayerRow }
 import ./season { Tally }
 import ./sheet { Sheet }
 import ./shortcuts { Shortcuts }
+import ./spacing { Spacing }
 import ./teammate
 
 const highlight = Style { color: :cyan, bold: true }
@@ -41,9 +42,10 @@ pub fn show(edit app: App, edit keys: Shortcuts) {
   header.show(app.team.games.with_noun("game", "games"), app)
   rows = app.report.rows
   best = teammate.best(rows)
+  spacing = Spacing.under(app.filter)
   summary(app.report, app.filter)
   suggestion(app.report, best)
-  if not app.filter.is_on() { ui.separator() }  // A filter's rows leave the players short of room.
+  if spacing.has_line_above_players { ui.separator() }
   player_table(edit app, List.filled_by(rows.size, at => {
     has_alias = app.aliases.value.has(rows[at].member.player)
     Field.all.map(field => cell(field, rows[at], best == at, has_alias))
@@ -51,7 +53,7 @@ pub fn show(edit app: App, edit keys: Shortcuts) {
 
   if rows.get(app.screen.row) is some(row) {
     if app.aliases.value.get(row.member.player) is some(aliases) {
-      alias_warning(aliases, app.sheets.value, app.filter)
+      alias_warning(aliases, app.sheets.value, spacing)
     }
 
     season_sums(app.report, row, app.filter)
@@ -203,14 +205,14 @@ fn cell(field: Field, row: PlayerRow, is_best: Bool, has_alias: Bool) -> Run {
   }
 }
 
-fn alias_warning(aliases: Aliases, sheets: [Sheet], filter: Filter) {
+fn alias_warning(aliases: Aliases, sheets: [Sheet], spacing: Spacing) {
   other = aliases.earliest.member
   debut = "first wore jersey {other.jersey} on {sheets[aliases.earliest.game_index].date_text()}"
   more = if aliases.more > 0 { ", or as {aliases.more} more" } else { "" }
   cells.paragraph(
     "{alias_mark} May be the same player as {other.name}, who {debut}{more}.",
     cells.caution,
-    filter,
+    spacing.names_height,
   )
 }
 

@@ -1,5 +1,4 @@
 // The page on which a team is chosen. It also names the files that were passed over.
-import extra/term_ui as ui
 import ./app { App }
 import ./cells { plain }
 import ./header
@@ -21,5 +20,5 @@ fn list_passed_over(names: [Text]) {
   if names.is_empty() { return }
   listed = names.join(", ").replace("\n", "?")  // A name mustn't use up the lines by breaking them.
   text = "Passed over {names.size.with_commas()}: {listed}"
-  ui.column(height: :at_most(2), () => ui.text(text, style: cells.caution))
+  cells.paragraph(text, cells.caution, :at_most(2))
 }
