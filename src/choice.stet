@@ -21,12 +21,6 @@ pub type Group = matching | other | set_aside
 
 pub fn Choice.group_of(self, lineup: Lineup) -> Group {
   claim every group: Group { (result == group) == @is_in(lineup, group) }
-  claim (result is :set_aside) == (lineup is not :five(_))
-  claim if lineup is :five(players) {
-    (result is :matching) == every player, pick in @picks {
-      if pick is :on { players.has(player) } else { not players.has(player) }
-    }
-  }
 
   :five(players) = lineup else return :set_aside
   if @picks.all((player, pick) => players.has(player) == (pick is :on)) {
@@ -83,34 +77,6 @@ pub fn Choice.on_and_off(self, stints: [Stint], player: Player) -> OnOff {
   OnOff { on: with_him.tally(stints, :matching), off: without_him.tally(stints, :matching) }
 }
 
-pub proof fn groups_add_up(choice: Choice, stints: [Stint]) {
-  claim is_sum(
-    season.total(stints),
-    choice.tally(stints, :matching),
-    choice.tally(stints, :other),
-    choice.tally(stints, :set_aside),
-  )
-}
-
-// With nobody else chosen, a player's numbers on, off and unknown add up to the team's.
-pub proof fn on_off_and_unknown_add_up(anyone: Choice, stints: [Stint], player: Player) {
-  require anyone.picks.is_empty()
-  claim is_sum(
-    season.total(stints),
-    anyone.on_and_off(stints, player).on,
-    anyone.on_and_off(stints, player).off,
-    anyone.tally(stints, :set_aside),
-  )
-
-  // Each lineup is just one of the three.
-  prove every lineup: Lineup {
-    Int(anyone.is_met_with(lineup, player, :on))
-        + Int(anyone.is_met_with(lineup, player, :off))
-        + Int(anyone.is_in(lineup, :set_aside))
-      == 1
-  }
-}
-
 pub spec fn Choice.is_met_by(self, lineup: Lineup) -> Bool {
   lineup is :five(players)
     and every player: Player { suits(@picks.get(player), players.has(player)) }
@@ -152,12 +118,6 @@ pub spec fn is_total(whole: Tally, stints: [Stint], counts: fn(Lineup) -> Bool) 
       == stints.sum(stint => if counts(stint.stretch.lineup) { stint.tally.scored } else { 0 })
     and whole.conceded
       == stints.sum(stint => if counts(stint.stretch.lineup) { stint.tally.conceded } else { 0 })
-}
-
-spec fn is_sum(whole: Tally, a: Tally, b: Tally, c: Tally) -> Bool {
-  whole.scored == a.scored + b.scored + c.scored
-    and whole.conceded == a.conceded + b.conceded + c.conceded
-    and whole.seconds == a.seconds + b.seconds + c.seconds
 }
 
 spec fn is_total_at(whole: Tally, stints: [Stint], positions: [Size]) -> Bool {

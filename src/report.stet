@@ -55,6 +55,7 @@ pub proof fn everything_adds_up(shown: Report, whole: Season, kept: Season) {
   }
 }
 
+// A step of that proof: each stint is just one of on, off and unknown.
 proof fn on_off_and_unknown_make_all(
   split: OnOff,
   unknown: Tally,

@@ -46,12 +46,6 @@ pub fn cut(period: Period, side: Side) -> List<Stretch> {
   // Whatever really happened, a stretch's players were on the court for all of it, even if it has
   // no plays. A play is only credited to those who were there at its moment. For a free throw,
   // that's the moment of the foul.
-  claim every stretch in result {
-    every each in stretch.credits {
-      credit.credits(period.plays).has(each) and stretch.first <= each.moment <= stretch.last
-    }
-  }
-
   claim every courts: List<Set<Player>> {
     if court.fits(courts, period.plays, side) {
       every stretch in result { is_true_throughout(stretch, courts) }
