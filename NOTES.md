@@ -27,8 +27,9 @@
 - In a folder, a name that begins with a dot is hidden. A `.txt` link that leads out of the folder
   is refused. Any other link that leads out is passed over, unless I name it too, with its folder
   written the same way.
-- What's passed over is in order of name, whatever its case. A name that's in two folders is listed
-  twice. A subfolder counts as one, even if it's empty, or if I named sheets inside it.
+- What's passed over is in order of name, whatever its case, and is cut off after two lines. A name
+  that's in two folders is listed twice. A subfolder counts as one, even if it's empty, or if I
+  named sheets inside it. The list only changes when `r` succeeds.
 - A folder with no `.txt` sheet of its own is refused, whatever else it holds.
 - A line ends at any of Unicode's line breaks, such as a carriage return on its own.
 - Only the first mistake in each sheet is reported. A missing `final` comes after a mistake on any
@@ -64,9 +65,11 @@
 - The stretches show the jerseys worn that day, and the other pages each player's latest.
 - For the warning about names, a player wore a jersey if a roster lists him with it, even if he
   didn't play. Jerseys match as they're written, so 0 and 00 differ, and so do 7 and 07.
-- That warning counts each further player once. If two of the others first wore a shared jersey in
-  the same game, it names the one with the lower jersey.
-- In a stretch's plays, a team's name has 16 columns, or fewer on a screen of under 35.
+- That warning names the other player with the earliest game in a shared jersey, and counts each
+  further player once. If two have the same first game, it names the one with the lower jersey.
+- The selected game's opponent is named in full under the list of games. In a stretch's plays, the
+  teams are "Us" and "Them" if either name would be cut. A name has 16 columns there, or fewer on a
+  screen of under 35.
 
 ### The best teammate
 - He has the best margin per 40 minutes alongside the chosen players, as it's shown, to a tenth.
@@ -76,6 +79,11 @@
 - `b` is always listed among the keys, and does nothing when nobody is suggested.
 
 ### Filters
+- A play at exactly 5:00 is in the last 5:00. Ahead or behind, exactly 5 is within 5.
+- The filter on the score goes by the game's running score, from every play. A play goes by the
+  score just before it, the time between two lines by the score after the upper one, and a free
+  throw wherever its foul does.
+- The list of games gives my combination's time and score in each, under the other three filters.
 - Under a filter, the list of players and the warnings about names still come from every sheet.
 - A part of a stretch ends wherever one of the stretch's seconds or plays is left out. A foul or a
   substitution is such a play too. A free throw is in its foul's part, whatever is written between
@@ -92,9 +100,16 @@
   even a folder that's now empty, leaves my numbers and my place as they were. So does a sheet that
   came from a pipe or a device, since it can't be read twice. Until my next key, the page says how
   many problems there are, and gives up to five lines to them.
+- Nothing is read again unless I press `r`. Until my next key, the page then says how many sheets
+  were read, and how many files and subfolders were passed over.
+- After `r` I'm on the same page, except that a stretch's plays go back to their list. The same
+  team, player or game stays selected. If it's gone, and among lineups and stretches, the selection
+  keeps its position, or goes to the last row. The pages that Esc leads back to do the same.
 - `r` knows a game by its date, its number and both teams, whatever its file is called and whichever
-  team is A.
-- `r` forgets a chosen player or a left-out game that's gone, so one that comes back later is new.
-- After `r`, a lineup's stretches go back to the lineups if any of its five is on no roster, whether
-  or not I chose him. If they just no longer played together, I stay, with no stretches.
-- The pages that Esc leads back to keep their selections by the same rules as the one I'm on.
+  team is A. A new game is kept, even after `v` or `s`.
+- `r` forgets a chosen player who's on none of my rosters, and a left-out game that's gone, so one
+  that comes back later is new.
+- After `r`, a game's stretches go back to the games if it's gone. A lineup's go back to the lineups
+  if any of its five is on no roster, whether or not I chose him. If they just no longer played
+  together, I stay, with no stretches.
+- If my team is on no sheet after `r`, I go to the list of teams, with nothing chosen and no filter.

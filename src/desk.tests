@@ -81,7 +81,7 @@ fn Desk.render(edit self) -> Frame {
   })
 }
 
-fn lines_of(text: Str) -> List<Text> {
+pub fn lines_of(text: Str) -> List<Text> {
   text.lines().filter(line => not line.is_blank()).map(line => line.words().list().join(" "))
 }
 

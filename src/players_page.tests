@@ -97,3 +97,11 @@ test "a player has his latest jersey, except in a stretch, which has that day's"
   _ = coach.press(down.repeat(40))
   expect coach.selected().starts_with("2026-11-21 ") and coach.selected().ends_with(" 0 5 9 11 44")
 }
+
+const readme: [u8] = embed "../README.md"
+
+test "the first example in README.md is what its keys lead to" {
+  copy_samples()
+  example = readme.utf8_lossy().split_text("```").list()[1].trim_prefix("text\n")
+  expect screen_after("\ro{down}{down}f") == desk.lines_of(example)
+}
